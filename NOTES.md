@@ -1,0 +1,22 @@
+# Notes
+
+## Open questions about the spec
+- **What does "flipped" mean where the edges aren't opposite sides?** We take it as a half twist,
+  which swaps a walker's left and right, whichever two sides meet. So a cube has no flipped joint.
+  The other reading is "the x or y coordinates run opposite ways". The two agree for a band.
+- **Do two routes disagree if they reach one cell but face different ways?** We say yes, and also
+  if only one of them falls off an open edge. If both fall off, the place is outside.
+- **May an edge be glued to itself?** We count that as gluing it twice, and refuse it.
+- **Are there diagonal lines?** We say no. A heading is one of a face's four directions.
+- **What does a stamp do where it doesn't fit?** It's refused whole. A separate call paints the
+  parts that fit, and returns the rest.
+
+## Rules that must always hold
+1. If I step across a seam and back, I'm where I was, and facing the way I was.
+2. Edges of different lengths are never glued, and no edge is glued twice.
+3. A seam doesn't tear the grid: what was on my right before it is on my right after it.
+4. A long walk ends where that many single steps would.
+5. A neighborhood marks a place as ambiguous exactly when across-then-down disagrees with
+   down-then-across.
+6. Every cell has a value of its own, and writing one changes no other.
+7. A glue or a stamp that's refused changes nothing.
