@@ -4,9 +4,17 @@
 pub module
 
 import ./src/pose
+import ./src/shape
 
 must only panic explicitly
 
 pub type Direction = pose.Direction
 pub type Cell = pose.Cell
 pub type Pose = pose.Pose
+
+pub type Shape = shape.Shape
+pub type Length = shape.Length
+pub type Edge = shape.Edge
+pub type Joint = shape.Joint
+pub type Seam = shape.Seam
+pub type GlueError = shape.GlueError
