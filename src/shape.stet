@@ -1,7 +1,9 @@
 // Faces, and the seams that join their edges. A Shape holds no values, so several surfaces can be
 // made from one.
 
-import ./pose { Cell, Direction }
+part steps
+
+import ./pose { Cell, Direction, Pose }
 
 // A number of cells along an edge.
 pub type Length = Int where it >= 1
