@@ -18,3 +18,4 @@ pub type Edge = shape.Edge
 pub type Joint = shape.Joint
 pub type Seam = shape.Seam
 pub type GlueError = shape.GlueError
+pub type BoxFace = shape.BoxFace

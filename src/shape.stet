@@ -1,7 +1,7 @@
 // Faces, and the seams that join their edges. A Shape holds no values, so several surfaces can be
 // made from one.
 
-part steps
+part steps, presets
 
 import ./pose { Cell, Direction, Pose }
 
@@ -115,6 +115,15 @@ pub fn Shape.has_face(self, face: Int) -> Bool { 0 <= face < @faces.size }
 
 pub fn Shape.has(self, cell: Cell) -> Bool {
   @has_face(cell.face) and 0 <= cell.x < @width(cell.face) and 0 <= cell.y < @height(cell.face)
+}
+
+// Visits every cell, a face at a time and then row by row. It stops at the first call that fails.
+pub fn Shape.each_cell<E>(self, visit: fn(Cell) fails E) fails E {
+  for number, face in @faces {
+    for y in 0..face.height {
+      for x in 0..face.width { visit(Cell { face: number, x, y }) }
+    }
+  }
 }
 
 pub fn Shape.width(self, face: Int) -> Length {
