@@ -19,3 +19,4 @@ pub type Joint = shape.Joint
 pub type Seam = shape.Seam
 pub type GlueError = shape.GlueError
 pub type BoxFace = shape.BoxFace
+pub type Line = shape.Line

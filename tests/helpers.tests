@@ -1,4 +1,4 @@
-import gluedgrids { Direction, Pose, Shape }
+import gluedgrids { Direction, Edge, Joint, Pose, Shape }
 
 pub fn all_poses(shape: Shape) -> List<Pose> {
   var poses = List<Pose>()
@@ -9,4 +9,40 @@ pub fn all_poses(shape: Shape) -> List<Pose> {
   })
 
   poses
+}
+
+// With so few lengths, many pairs of edges can be glued.
+pub type SmallLength = Int where 1 <= it <= 3
+
+// A recipe for any small shape. Each edge picks its partner from the open edges of its length.
+pub data Plan { sizes: [(SmallLength, SmallLength); 3], partners: [(u8, Joint)?; 12] }
+
+pub fn Plan.shape(self) -> Shape {
+  var shape = Shape.new(), edges = List<Edge>()
+  for (width, height) in @sizes {
+    face = shape.add_face(width, height)
+    for side in Direction.all { edges.push(Edge(face, side)) }
+  }
+
+  for at, edge in edges {
+    (pick, joint) = @partners[at] else continue
+    if shape.seam(edge) is not none { continue }
+    others = edges.filter(other => {
+      other != edge and shape.seam(other) is none and shape.length(other) == shape.length(edge)
+    })
+
+    if others.is_empty() { continue }
+    shape.glue(edge, others[Int(pick) % others.size], joint)
+  }
+
+  shape
+}
+
+pub fn walk_slowly(shape: Shape, from: Pose, steps: Int) -> Pose? {
+  var pose = from
+  for _ in 0..steps.abs() {
+    pose = try if steps > 0 { shape.step(pose) } else { shape.step_back(pose) }
+  }
+
+  pose
 }
