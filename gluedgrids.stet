@@ -3,8 +3,10 @@
 
 pub module
 
+import ./src/patch
 import ./src/pose
 import ./src/shape
+import ./src/surface
 
 must only panic explicitly
 
@@ -20,3 +22,7 @@ pub type Seam = shape.Seam
 pub type GlueError = shape.GlueError
 pub type BoxFace = shape.BoxFace
 pub type Line = shape.Line
+
+pub type Surface<T: Owned> = surface.Surface<T>
+pub type Patch<T: Owned> = patch.Patch<T>
+pub type Window = patch.Window

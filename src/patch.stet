@@ -1,0 +1,80 @@
+// A flat rectangle of items, with no seams.
+
+// The x and y that a patch covers, including all four bounds. x grows rightward and y downward.
+pub data Window { left: Int, top: Int, right: Int, bottom: Int }
+  where left <= right and top <= bottom
+
+// The square that reaches `radius` cells each way from (0, 0).
+pub fn Window.around(radius: Size) -> Window {
+  Window { left: -radius, top: -radius, right: radius, bottom: radius }
+}
+
+pub fn Window.has(self, x: Int, y: Int) -> Bool { @left <= x <= @right and @top <= y <= @bottom }
+
+// Numbers a window's places row by row.
+type Layout { window: Window, width: Size, size: Size }
+  claim @width == @window.right - @window.left + 1
+  claim @size == @width * (@window.bottom - @window.top + 1)
+
+fn Layout.new(window: Window) -> Layout {
+  width = Size.of(i128(window.right) - window.left + 1) else too_large()
+  height = Size.of(i128(window.bottom) - window.top + 1) else too_large()
+  Layout { window, width, size: Size.of(i128(width) * height) else too_large() }
+}
+
+fn too_large() -> never { panic("a grid has more cells than memory can hold") }
+
+fn Layout.index(self, x: Int, y: Int) -> Int? {
+  claim if result is some(at) { 0 <= at < @size and @position(at) == (x, y) }
+
+  if @window.has(x, y) { (y - @window.top) * @width + (x - @window.left) } else { none }
+}
+
+fn Layout.position(self, at: Int) -> (Int, Int) {
+  require 0 <= at < @size
+
+  (@window.left + at % @width, @window.top + at / @width)
+}
+
+pub type Patch<T: Owned> { layout: Layout, items: List<T> } where items.size == layout.size
+
+// Calls `item_at` with each x and y, row by row. Like a List, it panics if memory can't hold them.
+pub fn Patch.filled_by(window: Window, item_at: fn(Int, Int) -> T) -> Patch<T> {
+  claim result.window() == window
+
+  claim every x: Int, y: Int {
+    if window.has(x, y) { identical(result.get(x, y), some(item_at(x, y))) }
+  }
+
+  layout = Layout(window)
+  items = List.filled_by(layout.size, at => {
+    (x, y) = layout.position(at)
+    item_at(x, y)
+  })
+
+  Patch { layout, items }
+}
+
+pub fn Patch.window(self) -> Window { @layout.window }
+
+// Returns the item itself, which can be changed in place, or none if it's outside the window.
+pub fn Patch.get(self, x: Int, y: Int) -> edit T? { @items.get(try @layout.index(x, y)) }
+
+// Visits each x, y and item, row by row. It stops at the first call that fails.
+pub fn Patch.each<T: Owned, E>(self, visit: fn(Int, Int, T) fails E) fails E {
+  for at, item in @items {
+    (x, y) = @layout.position(at)
+    visit(x, y, item)
+  }
+}
+
+// Returns a line of text for each row.
+pub fn Patch.draw(self, symbol: fn(T) -> Char) -> Text {
+  var text = ""
+  @each((x, y, item) => {
+    if x == @window().left and y > @window().top { text.push('\n') }
+    text.push_char(symbol(item))
+  })
+
+  text
+}

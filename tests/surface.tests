@@ -1,0 +1,32 @@
+import gluedgrids { Cell, Shape, Surface }
+import ./helpers { Plan }
+
+test "a cell that isn't on the shape has no value" {
+  surface = Surface.filled(Shape.sheet(3, 2), 7)
+  expect surface.get(Cell { face: 0, x: 2, y: 1 }) == 7
+  (face, x, y) = each((1, 0, 0), (-1, 0, 0), (0, 3, 0), (0, -1, 1), (0, 0, 2), (0, 0, -1))
+  expect surface.get(Cell { face, x, y }) is none
+}
+
+test "a value that owns memory is changed in place" {
+  var surface = Surface<List<Text>>.filled(Shape.cube(2), [])
+  cell = Cell { face: 4, x: 1, y: 0 }
+  surface.at(cell).push("gull")
+  if edit surface.get(cell) is some(birds) { birds.push("tern") }
+  expect surface.at(cell) == ["gull", "tern"]
+  expect surface.at(Cell { ..cell, x: 0 }).is_empty()
+}
+
+test "a surface behaves like a Map from its cells" (plan: Plan, writes: [(u8, Int)]) {
+  shape = plan.shape()
+  var surface = Surface.filled_by(shape, cell => "{cell}"), model = Map<Cell, Text>()
+  shape.each_cell(cell => { model[cell] = "{cell}" })
+  cells = model.keys()
+  for (pick, value) in writes {
+    cell = cells[Int(pick) % cells.size]
+    surface.set(cell, "{value}")
+    model[cell] = "{value}"
+  }
+
+  for cell, value in model { expect surface.at(cell) == value }
+}
