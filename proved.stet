@@ -68,3 +68,20 @@ spec fn is_at_edge(shape: Shape, pose: Pose) -> Bool {
     :west => x == 0
   }
 }
+
+// Whatever is glued around it, a face is flat: each of its cells is where its x and y say.
+pub proof fn own_face_is_never_ambiguous(shape: Shape, center: Pose, cell: Cell) {
+  require shape.has(center.cell) and shape.has(cell) and cell.face == center.cell.face
+
+  spec dx = cell.x - center.cell.x
+  spec dy = cell.y - center.cell.y
+  spec hand = if center.is_mirrored { -1 } else { 1 }
+  spec offset = match center.heading {
+    :north => (hand * dx, dy)
+    :east => (hand * dy, -dx)
+    :south => (-hand * dx, -dy)
+    :west => (-hand * dy, dx)
+  }
+
+  claim shape.locate(center, offset.0, offset.1) == :at(Pose { ..center, cell })
+}

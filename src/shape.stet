@@ -1,8 +1,9 @@
 // Faces, and the seams that join their edges. A Shape holds no values, so several surfaces can be
 // made from one.
 
-part steps, lines, presets
+part steps, lines, neighborhoods, presets
 
+import ./patch { Patch, Window }
 import ./pose { Cell, Direction, Pose }
 
 // A number of cells along an edge.

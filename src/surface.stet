@@ -1,7 +1,7 @@
 // A value for each cell of a shape.
 
 import ./patch { Patch, Window }
-import ./pose { Cell }
+import ./pose { Cell, Pose }
 import ./shape { Shape }
 
 pub type Surface<T: Owned> { pub readonly shape: Shape, faces: List<Patch<T>> }
@@ -55,4 +55,30 @@ pub fn Surface.set(edit self, cell: Cell, take value: T) {
 
   edit place = @at(cell)
   place = value
+}
+
+// A copy of what a neighborhood has at one offset. `Shape.locate` says more about the place.
+pub type Sample<T: Owned> = value(T) | outside | ambiguous
+
+// Copies the values around a walker into a flat patch, where it's at (0, 0) and faces up.
+pub fn Surface.cut_out<T: Owned + Copy>(self, center: Pose, window: Window) -> Patch<Sample<T>> {
+  require @shape.has(center.cell)
+
+  claim result.window() == window
+
+  claim every x: Int, y: Int {
+    if window.has(x, y) {
+      match @shape.locate(center, x, y) {
+        :at(pose) => result.get(x, y) is some(:value(value)) and identical(value, @at(pose.cell))
+        :outside => result.get(x, y) is some(:outside)
+        :ambiguous(_) => result.get(x, y) is some(:ambiguous)
+      }
+    }
+  }
+
+  Patch<Sample<T>>.filled_by(window, (x, y) => match @shape.locate(center, x, y) {
+    :at(pose) => :value(@at(pose.cell))
+    :outside => :outside
+    :ambiguous(_) => :ambiguous
+  })
 }
