@@ -26,6 +26,7 @@ pub type Line = shape.Line
 pub type Surface<T: Owned> = surface.Surface<T>
 pub type Patch<T: Owned> = patch.Patch<T>
 pub type Window = patch.Window
+pub type TextError = patch.TextError
 
 pub type Place = shape.Place
 pub type Routes = shape.Routes

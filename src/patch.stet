@@ -55,6 +55,33 @@ pub fn Patch.filled_by(window: Window, item_at: fn(Int, Int) -> T) -> Patch<T> {
   Patch { layout, items }
 }
 
+// Rows are numbered from 0.
+pub type TextError = empty | uneven_row(Int)
+
+TextError is Shown {
+  fn text(self) -> Text {
+    match self {
+      :empty => "a patch needs at least one character"
+      :uneven_row(row) => "row {row} isn't as long as row 0"
+    }
+  }
+}
+
+// Makes an item of each character, with a row for each line. The middle one is at (0, 0). Where two
+// columns or rows share the middle, that's the later one.
+pub fn Patch.from_text(text: Str, item_for: fn(Char) -> T) -> Patch<T> fails TextError {
+  rows = text.lines().map(line => line.char_list())
+  width = rows.first()?.size else fail :empty
+  if rows.find_where(row => row.size != width) is some(row) { fail :uneven_row(row) }
+  if width == 0 { fail :empty }
+
+  (left, top) = (-(width / 2), -(rows.size / 2))
+  layout = Layout(Window { left, top, right: left + width - 1, bottom: top + rows.size - 1 })
+  items = rows.flat_map(row => row.map(symbol => item_for(symbol)))
+  if items.size != layout.size { panic("rows of one length fill their window") }
+  Patch { layout, items }
+}
+
 pub fn Patch.window(self) -> Window { @layout.window }
 
 // Returns the item itself, which can be changed in place, or none if it's outside the window.
@@ -66,6 +93,10 @@ pub fn Patch.each<T: Owned, E>(self, visit: fn(Int, Int, T) fails E) fails E {
     (x, y) = @layout.position(at)
     visit(x, y, item)
   }
+}
+
+pub fn Patch.map<T: Owned, U: Owned>(self, convert: fn(T) -> U) -> Patch<U> {
+  Patch { layout: @layout, items: @items.map(item => convert(item)) }
 }
 
 // Returns a line of text for each row.

@@ -23,3 +23,24 @@ test "a window can be at the ends of Int" {
   expect patch.get(high, low) == (high, low)
   expect patch.get(low, high) is none
 }
+
+test "text is centered on (0, 0), and draws back the same" {
+  odd = Patch.from_text("aéc\ndef\nghi\n", symbol => symbol)
+  expect odd.window() == Window.around(1) and odd.get(0, -1) == 'é'
+  expect odd.draw(symbol => symbol) == "aéc\ndef\nghi"
+
+  even = Patch.from_text("abcd\nefgh", symbol => symbol)
+  expect even.window() == Window { left: -2, top: -1, right: 1, bottom: 0 }
+  expect even.get(0, 0) == 'g'
+}
+
+test "text has to be a rectangle" {
+  expect Patch.from_text(each("", "\n", "\n\n"), symbol => symbol) fails :empty
+  expect Patch.from_text("ab\ncd\ne", symbol => symbol) fails :uneven_row(2)
+  expect Patch.from_text("\nab", symbol => symbol) fails :uneven_row(1)
+}
+
+test "map leaves each item in its place" {
+  expect Patch.filled_by(window, (x, y) => x * y).map(product => "{product}")
+    == Patch.filled_by(window, (x, y) => "{x * y}")
+}
