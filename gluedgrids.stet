@@ -31,3 +31,5 @@ pub type TextError = patch.TextError
 pub type Place = shape.Place
 pub type Routes = shape.Routes
 pub type Sample<T: Owned> = surface.Sample<T>
+pub type Misfit = surface.Misfit
+pub type MisfitReason = surface.MisfitReason

@@ -1,5 +1,7 @@
 // A value for each cell of a shape.
 
+part stamps
+
 import ./patch { Patch, Window }
 import ./pose { Cell, Pose }
 import ./shape { Shape }

@@ -1,0 +1,112 @@
+import gluedgrids { BoxFace, Cell, Misfit, MisfitReason, Patch, Pose, Shape, Surface, Window }
+import ./helpers { Plan, all_poses }
+
+fn pattern(text: Str) -> Patch<Char?> {
+  Patch<Char?>.from_text(text, symbol => if symbol == '.' { none } else { symbol })
+}
+
+// Draws a face's rows with a space between them.
+fn drawn(surface: Surface<Char>, face: Int) -> Text {
+  (right, bottom) = (surface.shape.width(face) - 1, surface.shape.height(face) - 1)
+  window = Window { left: 0, top: 0, right, bottom }
+  patch = Patch.filled_by(window, (x, y) => surface.at(Cell { face, x, y }))
+  patch.draw(symbol => symbol).replace("\n", " ")
+}
+
+test "a stamp turns with the walker, and its holes show what was there" {
+  var sheet = Surface<Char>.filled(Shape.sheet(3, 3), '-')
+  sheet.stamp(Pose(0, 1, 1, :east), pattern("ab.\n.c.\n..."))
+  expect drawn(sheet, 0) == "--a -cb ---"
+}
+
+test "a stamp turns across a cube's seam" {
+  var cube = Surface<Char>.filled(Shape.cube(3), '-')
+  cube.stamp(Pose(BoxFace.right.number, 1, 0), pattern("abc\ndef\nghi"))
+  expect drawn(cube, BoxFace.right.number) == "def ghi ---"
+  expect drawn(cube, BoxFace.top.number) == "--c --b --a"
+}
+
+test "a stamp is mirrored across a flipped joint" {
+  var band = Surface<Char>.filled(Shape.twisted_band(4, 3), '-')
+  band.stamp(Pose(0, 3, 1), pattern("abc\ndef\nghi"))
+  expect drawn(band, 0) == "i-ab f-de c-gh"
+}
+
+test "a stamp over a corner is refused, unless it has a hole there" {
+  blank = Surface<Char>.filled(Shape.cube(2), '-')
+  corner = Pose(BoxFace.front.number, 1, 0)
+  var cube = copy blank
+  expect cube.stamp(corner, pattern("abc\ndef\nghi")) fails Misfit {
+    x: 1,
+    y: -1,
+    reason: :ambiguous,
+  }
+
+  expect cube == blank
+
+  cube.stamp(corner, pattern("ab.\ndef\nghi"))
+  expect [0, 1, 4].map(face => drawn(cube, face)) == ["de gh", "f- i-", "-- ab"]
+}
+
+test "a stamp that hangs off an edge or wraps onto itself is refused" {
+  var tube = Surface<Char>.filled(Shape.tube(2, 1), '-')
+  expect tube.stamp(Pose(0, 0, 0), pattern("a\nb")) fails Misfit { x: 0, y: -1, reason: :outside }
+  expect tube.stamp(Pose(0, 0, 0), pattern("abc")) fails Misfit { x: 1, y: 0, reason: :overlap }
+  expect drawn(tube, 0) == "--"
+}
+
+test "a lossy stamp paints what fits, and returns the rest" {
+  var tube = Surface<Char>.filled(Shape.tube(2, 1), '-')
+  misfits = tube.stamp_lossy(Pose(0, 0, 0), pattern("x..\nabc"))
+  expect drawn(tube, 0) == "ba"
+
+  expect misfits.map(misfit => "{misfit}") == [
+    "the pattern's item at (-1, -1) is past an open edge",
+    "the pattern's item at (1, 0) falls on the same cell as an earlier one",
+  ]
+}
+
+test "every item is painted or reported, and nothing else changes" (
+  plan: Plan,
+  pick: u16,
+  is_solid: [Bool; 20],
+) {
+  shape = plan.shape()
+  poses = all_poses(shape)
+  center = poses[Int(pick) % poses.size]
+
+  // An item is its own offset, so a painted cell says where it came from.
+  window = Window { left: -2, top: -1, right: 2, bottom: 2 }
+  stencil = Patch<Text?>.filled_by(window, (x, y) => {
+    if is_solid[(y + 1) * 5 + x + 2] { "{x},{y}" } else { none }
+  })
+
+  blank = Surface<Text>.filled(shape, "")
+  var expected = copy blank, misfits = List<Misfit>()
+  for y in -1..=2 {
+    for x in -2..=2 {
+      if not is_solid[(y + 1) * 5 + x + 2] { continue }
+      place = shape.locate(center, x, y)
+      if place is :at(pose) and expected.at(pose.cell) == "" {
+        expected.set(pose.cell, "{x},{y}")
+        continue
+      }
+
+      reason: MisfitReason = match place {
+        :at(_) => :overlap
+        :outside => :outside
+        :ambiguous(_) => :ambiguous
+      }
+
+      misfits.push(Misfit { x, y, reason })
+    }
+  }
+
+  var lossy = copy blank, strict = copy blank, refusal: Misfit? = none
+  expect lossy.stamp_lossy(center, stencil) == misfits
+  expect lossy == expected
+
+  strict.stamp(center, stencil) catch misfit { refusal = misfit }
+  expect refusal == misfits.first()
+  expect strict == if misfits.is_empty() { expected } else { blank }
+}
