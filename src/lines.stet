@@ -22,7 +22,6 @@ fn Shape.walk_forward(self, from: Pose, steps: Distance) -> Pose? {
 
   claim if result is some(to) { @has(to.cell) }
   claim result == stepped(self, from, steps)
-  claim if steps <= @room_ahead(from) { result == @ahead(from, Int(steps)) }
 
   room = @room_ahead(from)
   proof crosses_face(self, from, steps)

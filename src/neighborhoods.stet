@@ -18,6 +18,9 @@ pub fn Shape.locate(self, center: Pose, across: Int, down: Int) -> Place {
   claim if result is :at(pose) { @has(pose.cell) }
   claim is_right_place(self, center, across, down, result)
 
+  // Most offsets stay on the walker's face, where the routes can't disagree.
+  if @on_same_face(center, across, down) is some(pose) { return :at(pose) }
+
   routes = Routes {
     across_then_down: @across_then_down(center, across, down),
     down_then_across: @down_then_across(center, across, down),
@@ -38,6 +41,32 @@ pub fn Shape.neighborhood(self, center: Pose, window: Window) -> Patch<Place> {
   }
 
   Patch.filled_by(window, (x, y) => @locate(center, x, y))
+}
+
+fn Shape.on_same_face(self, center: Pose, across: Int, down: Int) -> Pose? {
+  proved require @has(center.cell)
+
+  claim if result is some(pose) { is_right_place(self, center, across, down, :at(pose)) }
+
+  sideways = if center.is_mirrored { -i128(across) } else { i128(across) }
+  back = i128(down)
+  (dx, dy) = match center.heading {
+    :north => (sideways, back)
+    :east => (-back, sideways)
+    :south => (-sideways, -back)
+    :west => (back, -sideways)
+  }
+
+  cell = Cell {
+    ..center.cell,
+    x: try Int.of(dx + center.cell.x),
+    y: try Int.of(dy + center.cell.y),
+  }
+
+  if not @has(cell) { return none }
+
+  proof face_is_flat(self, center, Pose { ..center, cell }, across, down)
+  Pose { ..center, cell }
 }
 
 fn Shape.across_then_down(self, from: Pose, across: Int, down: Int) -> Pose? {
@@ -87,3 +116,46 @@ spec fn sidestepped(shape: Shape, from: Pose?, steps: Int) -> Pose? {
 }
 
 spec fn backed(shape: Shape, from: Pose?, steps: Int) -> Pose? { walked(shape, try from, -steps) }
+
+// Whether `to` is at that offset from `from`, on one face and with no turn.
+spec fn is_offset_by(from: Pose, to: Pose, across: Int, down: Int) -> Bool {
+  sideways = if from.is_mirrored { -across } else { across }
+  (dx, dy) = (to.cell.x - from.cell.x, to.cell.y - from.cell.y)
+  to.cell.face == from.cell.face
+    and to.heading == from.heading
+    and to.is_mirrored == from.is_mirrored
+    and match from.heading {
+      :north => dx == sideways and dy == down
+      :east => dx == -down and dy == sideways
+      :south => dx == -sideways and dy == -down
+      :west => dx == down and dy == -sideways
+    }
+}
+
+proof fn face_is_flat(shape: Shape, from: Pose, to: Pose, across: Int, down: Int) {
+  require shape.has(from.cell) and shape.has(to.cell) and is_offset_by(from, to, across, down)
+
+  claim is_right_place(shape, from, across, down, :at(to))
+
+  spec in_row = Pose { ..from, cell: Cell { ..from.cell, x: to.cell.x } }
+  spec in_column = Pose { ..from, cell: Cell { ..from.cell, y: to.cell.y } }
+  spec is_upright = from.heading is :north | :south
+  spec beside = if is_upright { in_row } else { in_column }
+  spec behind = if is_upright { in_column } else { in_row }
+  walks_on_face(shape, from.turned_right(), beside.turned_right(), across)
+  walks_on_face(shape, beside, to, -down)
+  walks_on_face(shape, from, behind, -down)
+  walks_on_face(shape, behind.turned_right(), to.turned_right(), across)
+}
+
+proof fn walks_on_face(shape: Shape, from: Pose, to: Pose, steps: Int) {
+  require shape.has(from.cell) and shape.has(to.cell) and is_offset_by(from, to, 0, -steps)
+
+  claim walked(shape, from, steps) == to
+
+  if steps >= 0 {
+    crosses_face(shape, from, steps)
+  } else {
+    crosses_face(shape, from.turned_around(), -steps)
+  }
+}
