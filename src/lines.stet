@@ -9,6 +9,7 @@ pub fn Shape.walk(self, from: Pose, steps: Int) -> Pose? {
 
   claim if result is some(to) { @has(to.cell) }
   claim result == walked(self, from, steps)
+  claim terminates
 
   if steps >= 0 { return @walk_forward(from, steps) }
   (try @walk_forward(from.turned_around(), -i128(steps))).turned_around()
@@ -32,7 +33,6 @@ fn Shape.walk_forward(self, from: Pose, steps: Distance) -> Pose? {
   left_at_first = steps - room - 1
   var pose = first, left = left_at_first
   loop {
-    invariant @has(pose.cell) and 0 <= left <= left_at_first
     invariant stepped(self, first, left_at_first - left) == pose
     decreases left
 

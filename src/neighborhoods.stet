@@ -153,6 +153,7 @@ proof fn walks_on_face(shape: Shape, from: Pose, to: Pose, steps: Int) {
 
   claim walked(shape, from, steps) == to
 
+  // A walk backward is a walk forward after turning around.
   if steps >= 0 {
     crosses_face(shape, from, steps)
   } else {
