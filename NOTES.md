@@ -20,3 +20,15 @@
    down-then-across.
 6. Every cell has a value of its own, and writing one changes no other.
 7. A glue or a stamp that's refused changes nothing.
+
+## Other rules
+- Only the two routes decide whether a place is ambiguous. A window that reaches far enough around a
+  shape may show one cell several times, and routes that agree again past several corners aren't
+  marked. Nor is the tip of a cone made of one or two corners, since copies of it lie flat.
+- A line closes only when its cell, heading and handedness all repeat, so on a twisted band it takes
+  two laps.
+- A pattern's items are laid row by row. Of two that fall on one cell the later is the misfit, even
+  if they're equal. A hole is never a misfit.
+- A patch made from text has its middle character at (0, 0), or the later of two middle ones.
+- A cube's faces are numbered front, right, back, left, top and bottom. They unfold as a cross
+  around the front, with the back beyond the right.

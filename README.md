@@ -2,3 +2,112 @@
 
 Rectangular grids joined edge to edge into cubes, tubes, twisted bands or surfaces of your own,
 with steps and neighborhoods that turn correctly across every seam.
+
+Add it to a Stet project with `stet add PATH_TO_THIS_FOLDER local/gluedgrids`.
+
+```stet
+import local/gluedgrids { BoxFace, Patch, Pose, Shape, Surface, Window }
+
+fn main() {
+  var planet = Surface<Char>.filled(Shape.cube(4), '.')
+
+  // A walker in the front face's top right cell, facing north, lays a road around the planet.
+  start = Pose(BoxFace.front.number, 3, 0, :north)
+  for pose in planet.shape.line(start).list() { planet.set(pose.cell, '|') }
+
+  // A stamp can lie across a seam. Items that are none are holes.
+  hut = Patch<Char?>.from_text("^..\n#..\n...", symbol => if symbol == '.' { none } else { symbol })
+  planet.stamp(start, hut)
+
+  view = planet.cut_out(start, Window.around(2))
+  Console.print(view.draw(sample => match sample {
+    :value(symbol) => symbol
+    :outside => ' '
+    :ambiguous => '?'
+  }))
+}
+```
+It prints the walker's view. Beyond the cube's corner, going across and then up leads to a different
+place from going up and then across.
+```text
+..|??
+.^|??
+.#|..
+..|..
+..|..
+```
+[demo/main.stet](demo/main.stet) is a longer tour, which draws an unfolded cube and a twisted band.
+
+## Shapes
+A `Shape` is faces and seams, with no values. `Shape.cube`, `box`, `sheet`, `tube`, `twisted_band`,
+`torus` and `klein_bottle` make the usual ones, or you can glue your own:
+```stet
+import local/gluedgrids { Edge, Pose, Shape }
+
+fn main() {
+  var shape = Shape.new()
+  hall = shape.add_face(5, 3)
+  tower = shape.add_face(3, 8)
+  shape.glue(Edge(hall, :east), Edge(tower, :north))
+  shape.glue(Edge(tower, :south), Edge(hall, :west), :flipped)
+
+  if shape.walk(Pose(hall, 4, 0, :east), 1) is some(pose) {
+    Console.print("{pose.cell.x}, {pose.cell.y}, facing {pose.heading.name}")  // 2, 0, facing south
+  }
+}
+```
+- A `Cell` is a face's number with an x from the west and a y from the north, all counted from 0.
+- A `Pose` is a cell, a heading, and whether the walker is mirrored. `turned_left`, `turned_right`
+  and `turned_around` go by the walker's own hands.
+- A `:plain` joint tapes two faces together, fronts up, whichever sides meet. A `:flipped` one has
+  a half twist, and mirrors what crosses it. An edge that isn't glued is open.
+
+| On a `Shape` | What it does |
+|-|-|
+| `glue(a, b, joint)` | Joins two open edges of one length, or fails with a `GlueError`. |
+| `step(pose)`, `step_back(pose)` | Moves one cell. Returns none at an open edge. |
+| `walk(pose, steps)` | Moves any number of cells, backward if it's negative. |
+| `line(pose)` | Yields each pose ahead, until the line closes or reaches an open edge. |
+| `locate(pose, across, down)` | Returns `:at(pose)`, `:outside`, or `:ambiguous` with both routes' ends. |
+| `neighborhood(pose, window)` | Returns a `Patch` of what `locate` finds at each offset. |
+| `has(cell)`, `each_cell(visit)`, `face_count()`, `width(face)`, `height(face)`, `length(edge)`, `seam(edge)` | Describe the shape. |
+
+## Surfaces
+A `Surface<T>` has a `shape`, which no longer changes, and a value for each of its cells.
+
+| On a `Surface` | What it does |
+|-|-|
+| `filled(shape, value)`, `filled_by(shape, value_at)` | Makes one. |
+| `at(cell)`, `set(cell, value)` | Reads or changes a value. `get(cell)` is `at` for a cell that may not exist. |
+| `cut_out(pose, window)` | Copies a neighborhood's values into a `Patch`. |
+| `stamp(pose, pattern)` | Paints a `Patch<T?>`. It fails with a `Misfit` if an item is outside, is ambiguous, or wraps onto another. |
+| `stamp_lossy(pose, pattern)` | Paints the items that fit, and returns a `Misfit` for each of the rest. |
+
+A `Patch` is a flat rectangle over a `Window`, with `filled_by`, `from_text`, `get`, `each`, `map`
+and `draw`. In a neighborhood or a pattern the walker is at (0, 0) and faces up, so x is toward its
+right hand and y is behind it.
+
+A step takes constant time. A walk, and each place in a neighborhood or a stamp, takes time for each
+seam on the way, but goes around a loop at most twice.
+
+## What's proved
+These hold for every shape that can be built.
+- Edges of different lengths are never glued, and no edge is glued twice. Any two open edges of one
+  length can be glued, and a glue that's refused changes nothing.
+- Stepping and then stepping back restores the position, the heading and the handedness.
+- Only an open edge stops a step, and only a flipped joint mirrors the walker. Two walkers who are
+  side by side on a face are still side by side, the same way round, after a step.
+- A walk ends where that many single steps do.
+- A neighborhood marks a place as ambiguous exactly when the two routes, taken a step at a time,
+  disagree. An offset that stays on the walker's face is never ambiguous.
+- `cut_out` has the value of each cell that it locates. `set` changes that cell and no other. A
+  stamp that's refused changes nothing. These are proved for the value types that this package
+  uses, and the code is the same for others.
+
+**Only tested:** that the ready-made shapes are glued correctly (a box is compared with an ant on a
+solid one), `line`, what a stamp paints and when it's refused, changes made through `at` and `get`,
+and a patch's `from_text`, `each`, `map` and `draw`.
+
+**Checked at run time:** a size below 1, an inside-out window, or a cell, pose or face that isn't on
+the shape is the caller's mistake, and panics. `get`, `has`, `seam` and `glue` accept any cell or
+edge, so test outside input with `has`. A surface or patch that's too large for memory also panics.
