@@ -1,7 +1,24 @@
 // Laws about several calls. This file is only here for its proofs, and users can't import it.
 
-import ./src/pose { Cell, Pose }
+import ./src/pose { Cell, Direction, Pose }
 import ./src/shape { Edge, Seam, Shape }
+
+// The other claims are stated in terms of these methods, so a slip in one would change them too.
+pub proof fn a_face_is_a_rectangle(shape: Shape, cell: Cell) {
+  spec (face, x, y) = (cell.face, cell.x, cell.y)
+  claim shape.has_face(face) == (0 <= face < shape.face_count())
+  claim shape.has(cell)
+    == (shape.has_face(face) and 0 <= x < shape.width(face) and 0 <= y < shape.height(face))
+
+  claim every side: Direction {
+    if shape.has_face(face) {
+      shape.length(Edge { face, side }) == match side {
+        :north | :south => shape.width(face)
+        :east | :west => shape.height(face)
+      }
+    }
+  }
+}
 
 pub proof fn no_edge_is_glued_twice(shape: Shape, a: Edge, b: Edge) {
   claim if shape.seam(a) is some(seam) and shape.seam(b)?.other == seam.other { a == b }

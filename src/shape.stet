@@ -52,6 +52,16 @@ pub type Shape { faces: List<Face> }
       if face.seams[Int(side)] is some(seam) { is_paired(@faces, Edge(number, side), seam) }
     }
   }
+  claim every method { keeps_faces(old self, self) }
+
+// Each face is still there, with the size that it had.
+pub spec fn keeps_faces(before: Shape, after: Shape) -> Bool {
+  every face in 0..before.face_count() {
+    after.has_face(face)
+      and after.width(face) == before.width(face)
+      and after.height(face) == before.height(face)
+  }
+}
 
 // The seam leads to a different edge of the same length, whose own seam leads back. So no third
 // edge can be glued to either of them.
@@ -97,7 +107,16 @@ pub fn Shape.glue(edit self, a: Edge, b: Edge, joint: Joint = :plain) fails Glue
   }
 
   claim every edge: Edge { edge == a or edge == b or @seam(edge) == before.seam(edge) }
+  claim @face_count() == before.face_count()
   claim if fails { identical(self, before) }
+
+  // The reason that a refusal gives is true.
+  claim if fails :no_such_face(face) { (face == a.face or face == b.face) and not @has_face(face) }
+  claim if fails :same_edge(edge) { edge == a and edge == b }
+  claim if fails :already_glued(edge) { (edge == a or edge == b) and @seam(edge) is not none }
+  claim if fails :different_lengths(first, second) {
+    first != second and first == @length(a) and second == @length(b)
+  }
 
   if not @has_face(a.face) { fail :no_such_face(a.face) }
   if not @has_face(b.face) { fail :no_such_face(b.face) }

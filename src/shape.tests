@@ -15,6 +15,21 @@ test "a face has just the cells within its size" {
   expect shape.has(Cell { face, x, y }) == (is_inside and x >= 0 and y >= 0)
 }
 
+test "a face keeps its size, whatever is added or glued later" {
+  var shape = Shape.new()
+  for face in 0..40 {
+    expect shape.add_face(100 + face, 200 + face / 2) == face
+
+    // Every other pair of faces is left with no seam.
+    if face % 4 == 1 { shape.glue(Edge(face - 1, :east), Edge(face, :west)) }
+
+    expect shape.face_count() == face + 1
+    for earlier in 0..=face {
+      expect shape.width(earlier) == 100 + earlier and shape.height(earlier) == 200 + earlier / 2
+    }
+  }
+}
+
 test "a seam is seen from both of its edges" {
   var shape = two_faces()
   shape.glue(Edge(0, :north), Edge(1, :east), :flipped)
@@ -49,6 +64,9 @@ test "both faces have to exist" {
 }
 
 test "a refusal says what's wrong" {
+  expect "{GlueError.no_such_face(7)}" == "there is no face 7"
+  expect "{GlueError.same_edge(Edge(2, :west))}"
+    == "the west edge of face 2 can't be glued to itself"
   expect "{GlueError.already_glued(Edge(1, :east))}" == "the east edge of face 1 is already glued"
   expect "{GlueError.different_lengths(2, 3)}"
     == "an edge of length 2 can't be glued to one of length 3"
