@@ -1,6 +1,6 @@
 // Compares the ready-made shapes with models that know nothing of seams.
 
-import gluedgrids { BoxFace, Direction, Pose, Shape }
+import gluedgrids { BoxFace, Direction, Edge, Length, Pose, Shape }
 import ./helpers { all_poses }
 
 fn unit(heading: Direction) -> (Int, Int) {
@@ -35,6 +35,28 @@ test "each shape of one face wraps its coordinates in its own way" {
     flips = leaves_x and is_twisted
     to = Pose(0, x.floor_mod(4), if flips { 2 - y } else { y.floor_mod(3) }, from.heading)
     expect shape.step(from) == Pose { ..to, is_mirrored: from.is_mirrored != flips }
+  }
+}
+
+test "each shape has the sizes that were asked for" (width: Length, height: Length, depth: Length) {
+  makers = [Shape.sheet, Shape.tube, Shape.twisted_band, Shape.torus, Shape.klein_bottle]
+  for make in makers { expect sizes(make(width, height)) == [(width, height)] }
+
+  front = (width, height)
+  side = (depth, height)
+  top = (width, depth)
+  expect sizes(Shape.box(width, height, depth)) == [front, side, front, side, top, top]
+  expect sizes(Shape.cube(width)) == List.filled(6, (width, width))
+}
+
+fn sizes(shape: Shape) -> List<(Length, Length)> {
+  List.filled_by(shape.face_count(), face => (shape.width(face), shape.height(face)))
+}
+
+test "a box of any size has no open edge" (width: Length, height: Length, depth: Length) {
+  box = Shape.box(width, height, depth)
+  for face in 0..6 {
+    for side in Direction.all { expect box.seam(Edge(face, side))?.joint == :plain }
   }
 }
 
