@@ -104,3 +104,9 @@ pub proof fn own_face_is_never_ambiguous(shape: Shape, center: Pose, cell: Cell)
 
   claim shape.locate(center, offset.0, offset.1) == :at(Pose { ..center, cell })
 }
+
+// A function that takes a closure is only proved if something calls it. This closure may fail at
+// any cell.
+pub fn visit_until(shape: Shape, stops: Set<Cell>) fails Cell {
+  shape.each_cell(cell => if stops.has(cell) { fail cell })
+}

@@ -139,11 +139,49 @@ pub fn Shape.has(self, cell: Cell) -> Bool {
 
 // Visits every cell, a face at a time and then row by row. It stops at the first call that fails.
 pub fn Shape.each_cell<E>(self, visit: fn(Cell) fails E) fails E {
+  claim before call_visit(cell, _) { @has(cell) and is_next_visit(self, cell) }
+  claim if succeeds {
+    is_next_visit(self, Cell { face: @face_count(), x: 0, y: 0 })
+  }
+
+  claim fails == call_visit failed _
+
   for number, face in @faces {
+    invariant is_next_visit(self, Cell { face: number, x: 0, y: 0 })
+
     for y in 0..face.height {
-      for x in 0..face.width { visit(Cell { face: number, x, y }) }
+      invariant is_next_visit(self, wrapped(self, number, 0, y))
+
+      for x in 0..face.width {
+        invariant is_next_visit(self, wrapped(self, number, x, y))
+
+        call_visit(Cell { face: number, x, y }, visit)
+      }
     }
   }
+}
+
+// A claim can't name a callback's calls, so they all have to go through here.
+fn call_visit<E>(cell: Cell, visit: fn(Cell) fails E) fails E { visit(cell) }
+
+// The cell is the first of all, or else follows the latest visit, which didn't fail.
+spec fn is_next_visit(shape: Shape, cell: Cell) -> Bool {
+  if call_visit called {
+    last call_visit(previous, _) returned _
+      and shape.has(previous)
+      and cell == wrapped(shape, previous.face, previous.x + 1, previous.y)
+  } else {
+    cell == Cell { face: 0, x: 0, y: 0 }
+  }
+}
+
+// The end of a row is the start of the next, and the end of a face is the start of the next.
+spec fn wrapped(shape: Shape, face: Int, x: Int, y: Int) -> Cell {
+  require shape.has_face(face) and x >= 0 and y >= 0
+
+  (column, row) = if x < shape.width(face) { (x, y) } else { (0, y + 1) }
+  if row >= shape.height(face) { return Cell { face: face + 1, x: 0, y: 0 } }
+  Cell { face, x: column, y: row }
 }
 
 pub fn Shape.width(self, face: Int) -> Length {

@@ -71,3 +71,20 @@ test "a refusal says what's wrong" {
   expect "{GlueError.different_lengths(2, 3)}"
     == "an edge of length 2 can't be glued to one of length 3"
 }
+
+test "cells are visited a face at a time, and then row by row" {
+  var visits = ""
+  two_faces().each_cell(cell => visits.add("{cell.face}:{cell.x},{cell.y} "))
+  expect visits == "0:0,0 0:1,0 0:2,0 0:0,1 0:1,1 0:2,1 1:0,0 1:1,0 1:0,1 1:1,1 1:0,2 1:1,2 "
+  Shape.new().each_cell(_ => { expect false })
+}
+
+test "a visit that fails is the last" {
+  var count = 0
+  expect two_faces().each_cell(cell => {
+    count += 1
+    if cell.y == 1 { fail cell }
+  }) fails Cell { face: 0, x: 0, y: 1 }
+
+  expect count == 4
+}
