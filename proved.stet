@@ -1,6 +1,6 @@
 // Laws about several calls. This file is only here for its proofs, and users can't import it.
 
-part proofs/presets
+part proofs/lines, proofs/presets
 
 import ./src/pose { Cell, Direction, Pose }
 import ./src/shape { Edge, Joint, Seam, Shape, is_box, is_one_face }

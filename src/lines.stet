@@ -73,6 +73,12 @@ pub Line is Iterator {
   }
 }
 
+// The line on that shape from `start`, which yields `upcoming` next. This lets other modules'
+// proofs see how far a line has come.
+pub spec fn Line.is_at(self, shape: Shape, start: Pose, upcoming: Pose?) -> Bool {
+  identical(@shape, shape) and @start == start and @upcoming == upcoming
+}
+
 // Where single steps lead, which is what a walk is proved against.
 pub spec fn walked(shape: Shape, from: Pose, steps: Int) -> Pose? {
   if steps >= 0 { return stepped(shape, from, steps) }

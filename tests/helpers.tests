@@ -1,4 +1,4 @@
-import gluedgrids { Direction, Edge, Joint, Pose, Shape }
+import gluedgrids { Cell, Direction, Edge, Joint, Pose, Shape }
 
 pub fn all_poses(shape: Shape) -> List<Pose> {
   var poses = List<Pose>()
@@ -17,10 +17,13 @@ pub type SmallLength = Int where 1 <= it <= 3
 // A recipe for any small shape. Each edge picks its partner from the open edges of its length.
 pub data Plan { sizes: [(SmallLength, SmallLength); 3], partners: [(u8, Joint)?; 12] }
 
-pub fn Plan.shape(self) -> Shape {
+pub type Scale = Int where 1 <= it <= 100
+
+// Each length is multiplied by `scale`.
+pub fn Plan.shape(self, scale: Scale = 1) -> Shape {
   var shape = Shape.new(), edges = List<Edge>()
   for (width, height) in @sizes {
-    face = shape.add_face(width, height)
+    face = shape.add_face(width * scale, height * scale)
     for side in Direction.all { edges.push(Edge(face, side)) }
   }
 
@@ -36,6 +39,13 @@ pub fn Plan.shape(self) -> Shape {
   }
 
   shape
+}
+
+// Wraps any pose onto the shape, without listing the shape's poses.
+pub fn pose_on(shape: Shape, pose: Pose) -> Pose {
+  face = pose.cell.face.floor_mod(shape.face_count())
+  (x, y) = (pose.cell.x.floor_mod(shape.width(face)), pose.cell.y.floor_mod(shape.height(face)))
+  Pose { ..pose, cell: Cell { face, x, y } }
 }
 
 pub fn walk_slowly(shape: Shape, from: Pose, steps: Int) -> Pose? {

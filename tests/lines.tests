@@ -1,5 +1,5 @@
-import gluedgrids { BoxFace, Edge, Pose, Shape }
-import ./helpers { Plan, all_poses, walk_slowly }
+import gluedgrids { BoxFace, Direction, Edge, Pose, Shape }
+import ./helpers { Plan, Scale, all_poses, pose_on, walk_slowly }
 
 test "a walk ends where single steps do, on any shape" (plan: Plan, steps: i8) {
   shape = plan.shape()
@@ -54,4 +54,28 @@ test "a line has each step once, until it closes or falls off" (plan: Plan) {
     beyond = shape.walk(from, line.size)
     expect beyond is none or beyond == from
   }
+}
+
+test "a line on large faces is what single steps find" (plan: Plan, scale: Scale, pick: Pose) {
+  shape = plan.shape(scale)
+  from = pose_on(shape, pick)
+  var expected: List<Pose> = [from], pose = from
+  while shape.step(pose) is some(next) and next != from {
+    expected.push(next)
+    pose = next
+  }
+
+  expect shape.line(from).list() == expected
+}
+
+test "a line goes all the way around a large cube" {
+  from = Pose(BoxFace.front.number, 700, 300, each(Direction.all))
+  expect Shape.cube(1000).line(from).count() == 4000
+}
+
+test "a line runs to the far edge of the largest face" {
+  last = Int.max_value() - 1
+  sheet = Shape.sheet(Int.max_value(), Int.max_value())
+  expect sheet.line(Pose(0, last - 2, last, :east)).map(pose => pose.cell.x)
+    == [last - 2, last - 1, last]
 }
