@@ -17,6 +17,8 @@ pub fn Shape.locate(self, center: Pose, across: Int, down: Int) -> Place {
 
   claim if result is :at(pose) { @has(pose.cell) }
   claim is_right_place(self, center, across, down, result)
+  claim never panics
+  claim terminates
 
   // Most offsets stay on the walker's face, where the routes can't disagree.
   if @on_same_face(center, across, down) is some(pose) { return :at(pose) }

@@ -6,6 +6,10 @@ pub data Window { left: Int, top: Int, right: Int, bottom: Int }
 
 // The square that reaches `radius` cells each way from (0, 0).
 pub fn Window.around(radius: Size) -> Window {
+  claim every x: Int, y: Int {
+    result.has(x, y) == (-radius <= x <= radius and -radius <= y <= radius)
+  }
+
   Window { left: -radius, top: -radius, right: radius, bottom: radius }
 }
 
@@ -96,6 +100,11 @@ pub fn Patch.each<T: Owned, E>(self, visit: fn(Int, Int, T) fails E) fails E {
 }
 
 pub fn Patch.map<T: Owned, U: Owned>(self, convert: fn(T) -> U) -> Patch<U> {
+  claim result.window() == @window()
+  claim every x: Int, y: Int {
+    if @get(x, y) is some(item) { identical(result.get(x, y), some(convert(item))) }
+  }
+
   Patch { layout: @layout, items: @items.map(item => convert(item)) }
 }
 

@@ -17,6 +17,11 @@ fn window_of(shape: Shape, face: Int) -> Window {
 }
 
 pub fn Surface.filled<T: Owned + Copy>(take shape: Shape, value: T) -> Surface<T> {
+  claim identical(result.shape, old shape)
+  claim every cell: Cell {
+    if result.shape.has(cell) { identical(result.get(cell), some(value)) }
+  }
+
   Surface.filled_by(shape, _ => value)
 }
 
