@@ -1,11 +1,11 @@
 // Laws about several calls. This file is only here for its proofs, and users can't import it.
 
-part proofs/lines, proofs/presets, proofs/values
+part proofs/lines, proofs/presets, proofs/stamps, proofs/values
 
 import ./src/patch { Patch }
 import ./src/pose { Cell, Direction, Pose }
 import ./src/shape { Edge, Joint, Seam, Shape, is_box, is_one_face }
-import ./src/surface { Surface }
+import ./src/surface { Misfit, Overlay, Sample, Surface }
 
 // The other claims are stated in terms of these methods, so a slip in one would change them too.
 pub proof fn a_face_is_a_rectangle(shape: Shape, cell: Cell) {

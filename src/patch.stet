@@ -15,6 +15,27 @@ pub fn Window.around(radius: Size) -> Window {
 
 pub fn Window.has(self, x: Int, y: Int) -> Bool { @left <= x <= @right and @top <= y <= @bottom }
 
+// Whether (x, y) comes before (later_x, later_y), going row by row.
+pub spec fn is_earlier(x: Int, y: Int, later_x: Int, later_y: Int) -> Bool {
+  y < later_y or (y == later_y and x < later_x)
+}
+
+// How many of the window's places come before that one.
+pub spec fn Window.rank(self, x: Int, y: Int) -> Int {
+  (y - @top) * (@right - @left + 1) + (x - @left)
+}
+
+pub proof fn ranks_go_row_by_row(window: Window, x: Int, y: Int) {
+  require window.has(x, y)
+
+  claim every a: Int, b: Int {
+    if window.has(a, b) {
+      (window.rank(a, b) < window.rank(x, y)) == is_earlier(a, b, x, y)
+        and (window.rank(a, b) == window.rank(x, y)) == (a == x and b == y)
+    }
+  }
+}
+
 // Numbers a window's places row by row.
 type Layout { window: Window, width: Size, size: Size }
   claim @width == @window.right - @window.left + 1

@@ -25,10 +25,18 @@ Misfit is Shown {
 pub fn Surface.stamp<T: Owned + Copy>(edit self, center: Pose, pattern: Patch<T?>) fails Misfit {
   require @shape.has(center.cell)
 
+  spec overlay = Overlay { shape: old @shape, center, pattern }
+  claim succeeds == every x: Int, y: Int { overlay.problem(x, y) is none }
+  claim if succeeds { overlay.is_painted(old self, self) }
+  claim if fails misfit { overlay.is_first_misfit(misfit) }
   claim if fails { identical(self, old self) }
 
   imprint = lay_out(@shape, center, pattern)
-  if imprint.misfits.first() is some(misfit) { fail misfit }
+  if imprint.misfits.first() is some(misfit) {
+    prove overlay.problem(misfit.x, misfit.y) == misfit.reason
+    fail misfit
+  }
+
   @paint(imprint.values)
 }
 
@@ -39,6 +47,10 @@ pub fn Surface.stamp_lossy<T: Owned + Copy>(
   pattern: Patch<T?>,
 ) -> List<Misfit> {
   require @shape.has(center.cell)
+
+  spec overlay = Overlay { shape: old @shape, center, pattern }
+  claim overlay.is_painted(old self, self)
+  claim overlay.are_all_misfits(result)
 
   imprint = lay_out(@shape, center, pattern)
   @paint(imprint.values)
@@ -51,8 +63,29 @@ type Imprint<T: Owned> { values: Map<Cell, T>, misfits: List<Misfit> }
 fn lay_out<T: Owned + Copy>(shape: Shape, center: Pose, pattern: Patch<T?>) -> Imprint<T> {
   require shape.has(center.cell)
 
+  spec overlay = Overlay { shape, center, pattern }
+  claim overlay.are_all_misfits(result.misfits)
+  claim every cell: Cell { result.values.has(cell) == overlay.covers(cell) }
+  claim every x: Int, y: Int {
+    if overlay.own_cell(x, y) is some(cell) {
+      identical(result.values.get(cell), overlay.item(x, y))
+    }
+  }
+
   var values = Map<Cell, T>(), misfits = List<Misfit>()
+  spec var done = 0
   pattern.each((x, y, item) => {
+    invariant overlay.has_first_values(done, values)
+    invariant overlay.has_first_misfits(done, misfits)
+
+    prove identical(overlay.item(x, y), item) and pattern.window().rank(x, y) == done
+    proof ranks_go_row_by_row(pattern.window(), x, y)
+    prove if overlay.target(x, y) is some(cell) {
+      (overlay.problem(x, y) == :overlap) == values.has(cell)
+    }
+
+    spec done += 1
+
     value = item else return
     match shape.locate(center, x, y) {
       :at(pose) if values.has(pose.cell) => misfits.push(Misfit { x, y, reason: :overlap })
@@ -66,7 +99,18 @@ fn lay_out<T: Owned + Copy>(shape: Shape, center: Pose, pattern: Patch<T?>) -> I
 }
 
 fn Surface.paint<T: Owned + Copy>(edit self, values: Map<Cell, T>) {
+  claim identical(@shape, old @shape)
+  claim every cell: Cell {
+    identical(@get(cell), if values.has(cell) { values.get(cell) } else { (old self).get(cell) })
+  }
+
   for cell, value in values {
+    invariant identical(@shape, old @shape)
+    invariant every other: Cell {
+      is_done = values.has(other) and not _rest.has(other)
+      identical(@get(other), if is_done { values.get(other) } else { (old self).get(other) })
+    }
+
     edit place = @get(cell) else panic("a located cell is on the shape")
     place = value
   }

@@ -1,10 +1,10 @@
 // A value for each cell of a shape.
 
-part stamps
+part stamps, overlays
 
-import ./patch { Patch, Window }
+import ./patch { Patch, Window, is_earlier, ranks_go_row_by_row }
 import ./pose { Cell, Pose }
-import ./shape { Shape }
+import ./shape { Place, Shape }
 
 pub type Surface<T: Owned> { pub readonly shape: Shape, faces: List<Patch<T>> }
   claim @faces.size == @shape.face_count()

@@ -1,5 +1,5 @@
 import gluedgrids { BoxFace, Cell, Misfit, MisfitReason, Patch, Pose, Shape, Surface, Window }
-import ./helpers { Plan, all_poses }
+import ./helpers { Plan, all_poses, pose_on }
 
 fn pattern(text: Str) -> Patch<Char?> {
   Patch<Char?>.from_text(text, symbol => if symbol == '.' { none } else { symbol })
@@ -73,19 +73,46 @@ test "every item is painted or reported, and nothing else changes" (
 ) {
   shape = plan.shape()
   poses = all_poses(shape)
-  center = poses[Int(pick) % poses.size]
-
-  // An item is its own offset, so a painted cell says where it came from.
   window = Window { left: -2, top: -1, right: 2, bottom: 2 }
+  check_stamps(shape, poses[Int(pick) % poses.size], window, is_solid)
+}
+
+test "the same is true of a wide pattern that's far from the walker" (
+  plan: Plan,
+  pick: Pose,
+  left: i8,
+  top: i8,
+  is_solid: [Bool; 20],
+) {
+  shape = plan.shape(scale: 6)
+  window = Window { left, top, right: Int(left) + 22, bottom: Int(top) + 10 }
+  check_stamps(shape, pose_on(shape, pick), window, is_solid)
+}
+
+test "a pattern as large as a torus covers it, from however far away" {
+  start = each(-20, 1000, Int.min_value(), Int.max_value() - 40)
+  window = Window { left: start, top: start, right: start + 40, bottom: start + 28 }
+  var torus = Surface.filled(Shape.torus(41, 29), (0, 0))
+  torus.stamp(
+    Pose(0, 0, 0),
+    Patch<(Int, Int)?>.filled_by(window, (x, y) => { (x.floor_mod(41), y.floor_mod(29)) }),
+  )
+
+  expect torus == Surface.filled_by(torus.shape, cell => (cell.x, cell.y))
+}
+
+// Compares both stamps with painting an item at a time. `is_solid` repeats through the window.
+fn check_stamps(shape: Shape, center: Pose, window: Window, is_solid: [Bool; 20]) {
+  // An item is its own offset, so a painted cell says where it came from.
   stencil = Patch<Text?>.filled_by(window, (x, y) => {
-    if is_solid[(y + 1) * 5 + x + 2] { "{x},{y}" } else { none }
+    if is_solid[(y * 5 + x).floor_mod(20)] { "{x},{y}" } else { none }
   })
 
   blank = Surface<Text>.filled(shape, "")
   var expected = copy blank, misfits = List<Misfit>()
-  for y in -1..=2 {
-    for x in -2..=2 {
-      if not is_solid[(y + 1) * 5 + x + 2] { continue }
+  for y in window.top..=window.bottom {
+    for x in window.left..=window.right {
+      if not is_solid[(y * 5 + x).floor_mod(20)] { continue }
       place = shape.locate(center, x, y)
       if place is :at(pose) and expected.at(pose.cell) == "" {
         expected.set(pose.cell, "{x},{y}")
