@@ -2,10 +2,12 @@
 
 part of proved
 
-pub proof fn a_patch_fills_its_window<T: Owned>(patch: Patch<T>, x: Int, y: Int) {
+pub proof fn a_patch_fills_its_window<T: Owned>(patch: Patch<T>) {
   spec window = patch.window()
-  claim (patch.get(x, y) is not none)
-    == (window.left <= x <= window.right and window.top <= y <= window.bottom)
+  claim every x: Int, y: Int {
+    (patch.get(x, y) is not none)
+      == (window.left <= x <= window.right and window.top <= y <= window.bottom)
+  }
 }
 
 pub proof fn just_the_shapes_cells_have_values<T: Owned>(surface: Surface<T>, cell: Cell) {
@@ -50,4 +52,18 @@ pub fn write_to_patch<T: Owned + Copy>(edit patch: Patch<T>, x: Int, y: Int, val
   }
 
   if edit patch.get(x, y) is some(place) { place = value }
+}
+
+// A user's type may own memory, or have parts that `==` doesn't compare exactly. These calls have
+// the generic code proved for such a type. test/any_value_type.sh has it proved for an unknown one.
+pub data Tile { height: F64, name: Text?, counts: Map<Text, Int> }
+
+pub fn use_tiles(edit surface: Surface<Tile>, center: Pose, tile: Tile, pattern: Patch<Tile?>) {
+  require surface.shape.has(center.cell)
+
+  surface.set(center.cell, tile)
+  write_through_at(edit surface, center.cell, tile)
+  write_through_get(edit surface, center.cell, tile)
+  _ = surface.stamp_lossy(center, pattern)
+  _ = stamp_then_cut_out(edit surface, center, pattern)
 }

@@ -26,7 +26,7 @@ pub spec fn Window.rank(self, x: Int, y: Int) -> Int {
 }
 
 pub proof fn ranks_go_row_by_row(window: Window, x: Int, y: Int) {
-  require window.has(x, y)
+  require window.left <= x <= window.right and window.top <= y <= window.bottom
 
   claim every a: Int, b: Int {
     if window.has(a, b) {
@@ -68,7 +68,7 @@ pub fn Patch.filled_by(window: Window, item_at: fn(Int, Int) -> T) -> Patch<T> {
   claim result.window() == window
 
   claim every x: Int, y: Int {
-    if window.has(x, y) { identical(result.get(x, y), some(item_at(x, y))) }
+    if window.has(x, y) and item_at(x, y) returns item { identical(result.get(x, y), some(item)) }
   }
 
   layout = Layout(window)

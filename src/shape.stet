@@ -150,10 +150,10 @@ pub fn Shape.each_cell<E>(self, visit: fn(Cell) fails E) fails E {
     invariant is_next_visit(self, Cell { face: number, x: 0, y: 0 })
 
     for y in 0..face.height {
-      invariant is_next_visit(self, wrapped(self, number, 0, y))
+      invariant is_next_visit(self, wrapped(self, Cell { face: number, x: 0, y }))
 
       for x in 0..face.width {
-        invariant is_next_visit(self, wrapped(self, number, x, y))
+        invariant is_next_visit(self, wrapped(self, Cell { face: number, x, y }))
 
         call_visit(Cell { face: number, x, y }, visit)
       }
@@ -169,16 +169,17 @@ spec fn is_next_visit(shape: Shape, cell: Cell) -> Bool {
   if call_visit called {
     last call_visit(previous, _) returned _
       and shape.has(previous)
-      and cell == wrapped(shape, previous.face, previous.x + 1, previous.y)
+      and cell == wrapped(shape, Cell { ..previous, x: previous.x + 1 })
   } else {
     cell == Cell { face: 0, x: 0, y: 0 }
   }
 }
 
 // The end of a row is the start of the next, and the end of a face is the start of the next.
-spec fn wrapped(shape: Shape, face: Int, x: Int, y: Int) -> Cell {
-  require shape.has_face(face) and x >= 0 and y >= 0
+spec fn wrapped(shape: Shape, cell: Cell) -> Cell {
+  require shape.has_face(cell.face)
 
+  Cell { face, x, y } = cell
   (column, row) = if x < shape.width(face) { (x, y) } else { (0, y + 1) }
   if row >= shape.height(face) { return Cell { face: face + 1, x: 0, y: 0 } }
   Cell { face, x: column, y: row }

@@ -137,3 +137,11 @@ fn check_stamps(shape: Shape, center: Pose, window: Window, is_solid: [Bool; 20]
   expect refusal == misfits.first()
   expect strict == if misfits.is_empty() { expected } else { blank }
 }
+
+test "on a surface of optionals, an item that holds none is painted, and isn't a hole" {
+  var sheet = Surface<Int?>.filled(Shape.sheet(3, 1), 7)
+  window = Window { left: 0, top: 0, right: 2, bottom: 0 }
+  items: [Int??; 3] = [some(none), none, some(some(1))]
+  sheet.stamp(Pose(0, 0, 0), Patch.filled_by(window, (x, _) => items[x]))
+  expect [0, 1, 2].map(x => sheet.at(Cell { face: 0, x, y: 0 })) == [none, 7, 1]
+}
