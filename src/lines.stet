@@ -10,6 +10,7 @@ pub fn Shape.walk(self, from: Pose, steps: Int) -> Pose? {
   claim if result is some(to) { @has(to.cell) }
   claim result == walked(self, from, steps)
   claim terminates
+  claim never panics
 
   if steps >= 0 { return @walk_forward(from, steps) }
   (try @walk_forward(from.turned_around(), -i128(steps))).turned_around()

@@ -30,6 +30,7 @@ pub fn Surface.stamp<T: Owned + Copy>(edit self, center: Pose, pattern: Patch<T?
   claim if succeeds { overlay.is_painted(old self, self) }
   claim if fails misfit { overlay.is_first_misfit(misfit) }
   claim if fails { identical(self, old self) }
+  claim never panics
 
   imprint = lay_out(@shape, center, pattern)
   if imprint.misfits.first() is some(misfit) {
@@ -51,6 +52,7 @@ pub fn Surface.stamp_lossy<T: Owned + Copy>(
   spec overlay = Overlay { shape: old @shape, center, pattern }
   claim overlay.is_painted(old self, self)
   claim overlay.are_all_misfits(result)
+  claim never panics
 
   imprint = lay_out(@shape, center, pattern)
   @paint(imprint.values)
@@ -64,7 +66,9 @@ fn lay_out<T: Owned + Copy>(shape: Shape, center: Pose, pattern: Patch<T?>) -> I
   require shape.has(center.cell)
 
   spec overlay = Overlay { shape, center, pattern }
+  claim never panics
   claim overlay.are_all_misfits(result.misfits)
+  claim every cell, _ in result.values { shape.has(cell) }
   claim every cell: Cell { result.values.has(cell) == overlay.covers(cell) }
   claim every x: Int, y: Int {
     if overlay.own_cell(x, y) is some(cell) {
@@ -99,7 +103,9 @@ fn lay_out<T: Owned + Copy>(shape: Shape, center: Pose, pattern: Patch<T?>) -> I
 }
 
 fn Surface.paint<T: Owned + Copy>(edit self, values: Map<Cell, T>) {
-  claim identical(@shape, old @shape)
+  proved require every cell, _ in values { @shape.has(cell) }
+
+  claim never panics
   claim every cell: Cell {
     identical(@get(cell), if values.has(cell) { values.get(cell) } else { (old self).get(cell) })
   }

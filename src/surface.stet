@@ -9,6 +9,7 @@ import ./shape { Place, Shape }
 pub type Surface<T: Owned> { pub readonly shape: Shape, faces: List<Patch<T>> }
   claim @faces.size == @shape.face_count()
   claim every face, values in @faces { values.window() == window_of(@shape, face) }
+  claim every method except [get, at] { identical(@shape, old @shape) }
 
 fn window_of(shape: Shape, face: Int) -> Window {
   proved require shape.has_face(face)
@@ -59,6 +60,7 @@ pub fn Surface.set(edit self, cell: Cell, take value: T) {
   }
 
   claim identical(@shape, old @shape)
+  claim never panics
 
   edit place = @at(cell)
   place = value
@@ -82,6 +84,8 @@ pub fn Surface.cut_out<T: Owned + Copy>(self, center: Pose, window: Window) -> P
       }
     }
   }
+
+  claim never panics except [patch.too_large]
 
   Patch<Sample<T>>.filled_by(window, (x, y) => match @shape.locate(center, x, y) {
     :at(pose) => :value(@at(pose.cell))
