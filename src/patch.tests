@@ -44,3 +44,70 @@ test "map leaves each item in its place" {
   expect Patch.filled_by(window, (x, y) => x * y).map(product => "{product}")
     == Patch.filled_by(window, (x, y) => "{x * y}")
 }
+
+type Side = Int where 1 <= it <= 80
+
+test "a patch of any size is filled and visited row by row" (
+  left: i16,
+  top: i16,
+  width: Side,
+  height: Side,
+) {
+  var expected = List<(Int, Int)>(), filled = List<(Int, Int)>(), visited = List<(Int, Int)>()
+  area = Window { left, top, right: left + width - 1, bottom: top + height - 1 }
+  for y in area.top..=area.bottom {
+    for x in area.left..=area.right { expected.push((x, y)) }
+  }
+
+  patch = Patch.filled_by(area, (x, y) => {
+    filled.push((x, y))
+    (x, y)
+  })
+
+  patch.each((x, y, item) => {
+    expect item == (x, y)
+    visited.push(item)
+  })
+
+  expect filled == expected and visited == expected
+}
+
+test "a visit that fails is the last" {
+  var visits = ""
+  expect Patch.filled_by(window, (_, _) => 0).each((x, y, _) => {
+    visits.add("{x},{y} ")
+    if x == 0 { fail TextError.empty }
+  }) fails :empty
+
+  expect visits == "-1,5 0,5 "
+}
+
+test "text of any size has each character in its place" (
+  width: Side,
+  height: Side,
+  picks: [u8; 31],
+) {
+  symbols = "ab. é世".char_list()
+  rows = List.filled_by(height, row => List.filled_by(width, column => {
+    symbols[Int(picks[(row * width + column) % 31]) % symbols.size]
+  }))
+
+  lines = rows.map(row => row.map(symbol => "{symbol}").join(""))
+  patch = Patch.from_text(lines.join(each("\n", "\r\n")), symbol => symbol)
+  expect patch.draw(symbol => symbol) == lines.join("\n")
+  for y, row in rows {
+    for x, symbol in row { expect patch.get(x - width / 2, y - height / 2) == symbol }
+  }
+}
+
+test "a row that's too long or too short is named, wherever it is" (width: Side, above: Side) {
+  even = "{"x".repeat(width + 1)}\n"
+  uneven = "{"x".repeat(width + each(0, 2))}\n"
+  text = even.repeat(above) + uneven + even
+  expect Patch.from_text(text, symbol => symbol) fails :uneven_row(row) and row == above
+}
+
+test "a refusal says what's wrong" {
+  expect "{TextError.empty}" == "a patch needs at least one character"
+  expect "{TextError.uneven_row(2)}" == "row 2 isn't as long as row 0"
+}

@@ -30,3 +30,17 @@ test "a surface behaves like a Map from its cells" (plan: Plan, writes: [(u8, In
 
   for cell, value in model { expect surface.at(cell) == value }
 }
+
+test "filling a surface asks for each cell's value once" (plan: Plan) {
+  shape = plan.shape(scale: 9)
+  var asked = Set<Cell>(), calls = 0, cells = 0
+  _ = Surface.filled_by(shape, cell => {
+    expect shape.has(cell)
+    asked.add(cell)
+    calls += 1
+    calls
+  })
+
+  for face in 0..shape.face_count() { cells += shape.width(face) * shape.height(face) }
+  expect calls == cells and asked.size == cells
+}
