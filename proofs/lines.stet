@@ -19,6 +19,7 @@ pub fn follow_line(shape: Shape, from: Pose) -> ProofOnly<List<Pose>> {
   for pose in shape.line(from) {
     spec next = after_path(shape, from, poses)
 
+    // The poses so far are all different, and there are only so many, which is why the loop ends.
     invariant is_path(shape, from, poses) and has_no_repeat(poses)
     invariant _rest.is_at(shape, from, if poses.size > 0 and next == from { none } else { next })
     decreases pose_limit() - poses.size

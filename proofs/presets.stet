@@ -55,10 +55,8 @@ pub proof fn a_box_is_solid(box: Shape, width: Int, height: Int, depth: Int, fro
 
   spec far = Vector { x: 2 * width, y: 2 * height, z: 2 * depth }
   claim box.step(from) is some(to)
-      and ant_at(to, far) == crawled(ant_at(from, far), far)
-      and to.is_mirrored == from.is_mirrored by {
-    cases from.cell.face, from.heading
-  }
+    and ant_at(to, far) == crawled(ant_at(from, far), far)
+    and to.is_mirrored == from.is_mirrored
 }
 
 // In space, x is to the right, y is down and z is away from the viewer. The box reaches from 0 to

@@ -111,7 +111,6 @@ fn Surface.paint<T: Owned + Copy>(edit self, values: Map<Cell, T>) {
   }
 
   for cell, value in values {
-    invariant identical(@shape, old @shape)
     invariant every other: Cell {
       is_done = values.has(other) and not _rest.has(other)
       identical(@get(other), if is_done { values.get(other) } else { (old self).get(other) })
