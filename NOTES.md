@@ -20,6 +20,9 @@
    down-then-across.
 6. Every cell has a value of its own, and writing one changes no other.
 7. A glue or a stamp that's refused changes nothing.
+8. A face has the size that I asked for, and keeps it. A box has no open edge.
+9. A line has each single step once, and ends only where it falls off or closes.
+10. Each item of a stamp is painted or reported, and no other cell changes.
 
 ## Other rules
 - Only the two routes decide whether a place is ambiguous. A window that reaches far enough around a

@@ -91,22 +91,47 @@ A step takes constant time. A walk, and each place in a neighborhood or a stamp,
 seam on the way, but goes around a loop at most twice.
 
 ## What's proved
-These hold for every shape that can be built.
+These hold for every shape that can be built, at any size.
 - Edges of different lengths are never glued, and no edge is glued twice. Any two open edges of one
-  length can be glued, and a glue that's refused changes nothing.
+  length can be glued. A glue that's refused changes nothing, and the reason that it gives is true.
+- A face keeps its number and its size, whatever is added or glued later.
+- The ready-made shapes have the sizes that were asked for. Those of one face wrap around at just
+  the edges that they should. A box or a cube has no open edge and no flipped joint, and each step
+  on it is what an ant would do on a solid one.
+- `each_cell` comes to every cell once, a face at a time and then row by row, and stops at the first
+  visit that fails.
 - Stepping and then stepping back restores the position, the heading and the handedness.
 - Only an open edge stops a step, and only a flipped joint mirrors the walker. Two walkers who are
   side by side on a face are still side by side, the same way round, after a step.
 - A walk ends where that many single steps do.
+- A line yields its start and then each single step, and no pose twice. It always ends, and only at
+  an open edge or just before it would repeat its start.
 - A neighborhood marks a place as ambiguous exactly when the two routes, taken a step at a time,
   disagree. An offset that stays on the walker's face is never ambiguous.
-- `cut_out` has the value of each cell that it locates. `set` changes that cell and no other. A
-  stamp that's refused changes nothing. These are proved for the value types that this package
-  uses, and the code is the same for others.
+- A surface has a value for just its shape's cells, and a patch for just its window's places.
+  `filled`, `filled_by` and `map` put each value in its place. Writing one by `set`, or through `at`
+  or `get`, changes no other. `cut_out` has the value of each cell that it locates.
+- A stamp paints each item on the cell that `locate` finds for it, and changes no other cell, so
+  `cut_out` reads every item back. It's refused exactly when an item is outside, is ambiguous or
+  falls on an earlier one's cell. Then it names the first of those, and changes nothing.
+  `stamp_lossy` paints all the others, and returns just those, row by row.
+- The ready-made shapes never panic. Given a cell that's on the shape, nor do `walk`, `line`,
+  `locate`, `set` and the stamps, and `cut_out` only does for a window that's too large to store.
 
-**Only tested:** that the ready-made shapes are glued correctly (a box is compared with an ant on a
-solid one), `line`, what a stamp paints and when it's refused, changes made through `at` and `get`,
-and a patch's `from_text`, `each`, `map` and `draw`.
+**Where the proofs stop:**
+- They cover your own value types too, but `stet prove` alone only tries a few. The proof for an
+  unknown type is made by test/any_value_type.sh, which `stet test --scripts` runs. If a claim of
+  yours relies on one of these, Stet may prove it again for your types.
+- What's proved of `filled_by` and `map` is for closures that only compute a value.
+- The proof of `each_cell` ends at a one-line helper. That the helper calls your closure is only
+  tested.
+- Nothing is proved about how long a call takes, or about running out of memory.
+
+The claims are beside the functions in src/, and the laws about several calls are in proved.stet and
+proofs/.
+
+**Only tested:** a patch's `from_text` and `draw`, its `each` (other than as a stamp uses it), how
+often and in what order `filled_by` calls its closure, and the wording of errors.
 
 **Checked at run time:** a size below 1, an inside-out window, or a cell, pose or face that isn't on
 the shape is the caller's mistake, and panics. `get`, `has`, `seam` and `glue` accept any cell or

@@ -1,4 +1,5 @@
-// Laws about several calls. This file is only here for its proofs, and users can't import it.
+// Laws about several calls. This file and its parts are only here for their proofs, and users can't
+// import them.
 
 part proofs/lines, proofs/presets, proofs/stamps, proofs/values
 

@@ -77,7 +77,7 @@ fn lay_out<T: Owned + Copy>(shape: Shape, center: Pose, pattern: Patch<T?>) -> I
   }
 
   var values = Map<Cell, T>(), misfits = List<Misfit>()
-  spec var done = 0
+  spec var done = 0  // How many of the pattern's places have been visited.
   pattern.each((x, y, item) => {
     invariant overlay.has_first_values(done, values)
     invariant overlay.has_first_misfits(done, misfits)
