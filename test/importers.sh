@@ -8,7 +8,13 @@ package=$(pwd)
 scratch=$(mktemp -d)
 trap 'rm -rf "$scratch"' EXIT
 
+# A release only checks the code that it reaches, so a new function needs a call in the sample.
+for name in $(sed -n 's/^pub fn [A-Za-z]*\.\([a-z_]*\).*/\1/p' src/*.stet); do
+  grep -q "\.$name(" test/importers/every_call.stet || { echo "No sample calls $name."; exit 1; }
+done
+
 mkdir "$scratch/samples"
+cp test/importers/*.stet "$scratch/samples"
 awk -v folder="$scratch/samples" '
   /^```/ { file = "" }
   file { print > file }
@@ -22,7 +28,7 @@ stet add "$package" local/gluedgrids
 
 for sample in ../samples/*.stet; do
   echo "Releasing $sample"
-  cp "$sample" src/main.stet
+  sed 's|^import gluedgrids|import local/gluedgrids|' "$sample" > src/main.stet
   stet release
-  out/main
+  out/main > /dev/null
 done
