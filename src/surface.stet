@@ -87,8 +87,9 @@ pub fn Surface.cut_out<T: Owned + Copy>(self, center: Pose, window: Window) -> P
 
   claim never panics except [patch.too_large]
 
+  // An importer's release would refuse `at` here, since it takes a claim to meet its `require`.
   Patch<Sample<T>>.filled_by(window, (x, y) => match @shape.locate(center, x, y) {
-    :at(pose) => :value(@at(pose.cell))
+    :at(pose) => :value(@get(pose.cell) else panic("a located cell is on the shape"))
     :outside => :outside
     :ambiguous(_) => :ambiguous
   })
