@@ -3,6 +3,9 @@
 
 import gluedgrids { Cell, Edge, Patch, Pose, Shape, Surface, Window }
 
+// A release then refuses any loop in the package that it can't show to end.
+must terminate
+
 data Tile { height: F64, name: Text?, counts: Map<Text, Int> }
 type Terrain = sea | land(u8)
 unique type Deed { number: Int }
