@@ -18,8 +18,11 @@ pub fn Shape.step_back(self, from: Pose) -> Pose? {
   (try @step(from.turned_around())).turned_around()
 }
 
+// With this in a type, an importer's release can see that a walk ends, without using our claims.
+type Room = Int where it >= 0
+
 // How many steps forward stay on the same face.
-fn Shape.room_ahead(self, pose: Pose) -> Int {
+fn Shape.room_ahead(self, pose: Pose) -> Room {
   proved require @has(pose.cell)
 
   Cell { face, x, y } = pose.cell
