@@ -164,6 +164,18 @@ pub fn Shape.each_cell<E>(self, visit: fn(Cell) fails E) fails E {
 // A claim can't name a callback's calls, so they all have to go through here.
 fn call_visit<E>(cell: Cell, visit: fn(Cell) fails E) fails E { visit(cell) }
 
+// This is only here for its claims. `call_visit` can't tell one closure from another, so they show
+// that it calls each just once, with the cell, and passes its failure on.
+fn visit_once(cell: Cell, stops: Set<Cell>, edit seen: List<Cell>) fails Cell {
+  claim seen == old seen + [cell]
+  claim if stops.has(cell) { fails stop and stop == cell } else { succeeds }
+
+  call_visit(cell, visited => {
+    seen.push(visited)
+    if stops.has(visited) { fail visited }
+  })
+}
+
 // The cell is the first of all, or else follows the latest visit, which didn't fail.
 spec fn is_next_visit(shape: Shape, cell: Cell) -> Bool {
   if call_visit called {
