@@ -3,6 +3,8 @@
 
 part of proved
 
+const most_items = 1 << 56  // No List can be longer.
+
 pub fn build_anything(
   edit shape: Shape,
   width: Length,
@@ -17,7 +19,12 @@ pub fn build_anything(
   _ = shape.add_face(width, height)
 }
 
-pub fn ask_about_anything(surface: Surface<Tile>, patch: Patch<Tile>, cell: Cell, edge: Edge) {
+pub fn ask_about_anything<T: Owned + Copy>(
+  surface: Surface<T>,
+  patch: Patch<T>,
+  cell: Cell,
+  edge: Edge,
+) {
   claim never panics
 
   _ = surface.shape.has(cell)
@@ -27,9 +34,10 @@ pub fn ask_about_anything(surface: Surface<Tile>, patch: Patch<Tile>, cell: Cell
   surface.shape.each_cell(_ => {})
 }
 
-pub fn look_through_any_window(surface: Surface<Tile>, center: Pose, window: Window) {
+pub fn look_through_any_window<T: Owned + Copy>(surface: Surface<T>, center: Pose, window: Window) {
   require surface.shape.has(center.cell)
-  proved require fits_in_a_list(window.right - window.left + 1, window.bottom - window.top + 1)
+  require window.right - window.left < most_items and window.bottom - window.top < most_items
+  require (window.right - window.left + 1) * (window.bottom - window.top + 1) <= most_items
 
   claim never panics
 
@@ -37,14 +45,12 @@ pub fn look_through_any_window(surface: Surface<Tile>, center: Pose, window: Win
   _ = surface.cut_out(center, window)
 }
 
-pub fn fill_any_shape(shape: Shape, tile: Tile) {
-  proved require every face in 0..shape.face_count() {
-    fits_in_a_list(shape.width(face), shape.height(face))
+pub fn fill_any_shape<T: Owned + Copy>(shape: Shape, value: T) {
+  require every face in 0..shape.face_count() {
+    shape.width(face) * shape.height(face) <= most_items
   }
 
   claim never panics
 
-  _ = Surface<Tile>.filled(shape, tile)
+  _ = Surface<T>.filled(shape, value)
 }
-
-spec fn fits_in_a_list(width: Int, height: Int) -> Bool { width * height <= 1 << 56 }
