@@ -6,10 +6,18 @@
   The other reading is "the x or y coordinates run opposite ways". The two agree for a band.
 - **Do two routes disagree if they reach one cell but face different ways?** We say yes, and also
   if only one of them falls off an open edge. If both fall off, the place is outside.
+- **Is a place near a corner ambiguous even if the two routes agree?** We say no. So nothing is
+  marked at the tip of a cone made of one or two corners, such as a pillow's, where the cell
+  diagonally past the tip is the walker's own. And on a cube, patches of cells show up again
+  within the ambiguous quarter, a whole face past the corner. The other reading would mark every
+  place that has a corner between its two routes.
 - **May an edge be glued to itself?** We count that as gluing it twice, and refuse it.
 - **Are there diagonal lines?** We say no. A heading is one of a face's four directions.
 - **What does a stamp do where it doesn't fit?** It's refused whole. A separate call paints the
   parts that fit, and returns the rest.
+- **Do views have to be fast across hundreds of faces?** We say no, and find each place by walking
+  to it. Stepping on from its neighbor would be faster, but harder to prove.
+- **Should importers be able to compare shapes, surfaces and patches with `==`?** They can't today.
 
 ## Rules that must always hold
 1. If I step across a seam and back, I'm where I was, and facing the way I was.
@@ -23,11 +31,10 @@
 8. A face has the size that I asked for, and keeps it. A box has no open edge.
 9. A line has each single step once, and ends only where it falls off or closes.
 10. Each item of a stamp is painted or reported, and no other cell changes.
+11. I can release a program that calls any of the package's functions.
 
 ## Other rules
-- Only the two routes decide whether a place is ambiguous. A window that reaches far enough around a
-  shape may show one cell several times, and routes that agree again past several corners aren't
-  marked. Nor is the tip of a cone made of one or two corners, since copies of it lie flat.
+- A window that reaches far enough around a shape may show one cell several times.
 - A line closes only when its cell, heading and handedness all repeat, so on a twisted band it takes
   two laps.
 - A pattern's items are laid row by row. Of two that fall on one cell the later is the misfit, even

@@ -88,7 +88,8 @@ and `draw`. In a neighborhood or a pattern the walker is at (0, 0) and faces up,
 right hand and y is behind it.
 
 A step takes constant time. A walk, and each place in a neighborhood or a stamp, takes time for each
-seam on the way, but goes around a loop at most twice.
+seam on the way, but goes around a loop at most twice. So a view across hundreds of faces is slow:
+4,096 cells square takes about 0.5 s on one face, and 20 s on faces of 16 by 16.
 
 ## What's proved
 These hold for every shape that can be built, at any size.
@@ -115,23 +116,26 @@ These hold for every shape that can be built, at any size.
   `cut_out` reads every item back. It's refused exactly when an item is outside, is ambiguous or
   falls on an earlier one's cell. Then it names the first of those, and changes nothing.
   `stamp_lossy` paints all the others, and returns just those, row by row.
-- The ready-made shapes never panic. Given a cell that's on the shape, nor do `walk`, `line`,
-  `locate`, `set` and the stamps, and `cut_out` only does for a window that's too large to store.
+- The ready-made shapes never panic, and nor do `add_face`, `glue`, `has`, `seam`, `get` and
+  `each_cell`. Given a cell that's on the shape, nor do `walk`, `line`, `locate`, `set` and the
+  stamps. `neighborhood`, `cut_out` and `filled` only do for more cells than can be stored.
 
 **Where the proofs stop:**
 - They cover your own value types too, but `stet prove` alone only tries a few. The proof for an
   unknown type is made by test/any_value_type.sh, which `stet test --scripts` runs. If a claim of
   yours relies on one of these, Stet may prove it again for your types.
 - What's proved of `filled_by` and `map` is for closures that only compute a value.
-- The proof of `each_cell` ends at a one-line helper. That the helper calls your closure is only
-  tested.
+- Stet doesn't use these proofs for your program's `must` lines. `must not panic` refuses even a
+  step, so put `claim never panics` on your own functions instead. `must terminate` refuses running
+  through a whole `line`, so call its `next` in a loop that has a limit.
 - Nothing is proved about how long a call takes, or about running out of memory.
 
 The claims are beside the functions in src/, and the laws about several calls are in proved.stet and
 proofs/.
 
 **Only tested:** a patch's `from_text` and `draw`, its `each` (other than as a stamp uses it), how
-often and in what order `filled_by` calls its closure, and the wording of errors.
+often and in what order `filled_by` calls its closure, the wording of errors, and that a program
+which imports the package can be released (test/importers.sh).
 
 **Checked at run time:** a size below 1, an inside-out window, or a cell, pose or face that isn't on
 the shape is the caller's mistake, and panics. `get`, `has`, `seam` and `glue` accept any cell or
