@@ -10,11 +10,11 @@ trap 'rm -rf "$scratch"' EXIT
 
 # A release only checks the code that it reaches, so a new function needs a call in the sample.
 for name in $(sed -n 's/^pub fn [A-Za-z]*\.\([a-z_]*\).*/\1/p' src/*.stet); do
-  grep -q "\.$name(" test/importers/every_call.stet || { echo "No sample calls $name."; exit 1; }
+  grep -q "\.$name(" tests/every_call.stet || { echo "No sample calls $name."; exit 1; }
 done
 
 mkdir "$scratch/samples"
-cp test/importers/*.stet "$scratch/samples"
+cp tests/every_call.stet "$scratch/samples"
 awk -v folder="$scratch/samples" '
   /^```/ { file = "" }
   file { print > file }
