@@ -1,23 +1,7 @@
 # Notes
 
 ## Open questions about the spec
-- **What does "flipped" mean where the edges aren't opposite sides?** We take it as a half twist,
-  which swaps a walker's left and right, whichever two sides meet. So a cube has no flipped joint.
-  The other reading is "the x or y coordinates run opposite ways". The two agree for a band.
-- **Do two routes disagree if they reach one cell but face different ways?** We say yes, and also
-  if only one of them falls off an open edge. If both fall off, the place is outside.
-- **Is a place near a corner ambiguous even if the two routes agree?** We say no. So nothing is
-  marked at the tip of a cone made of one or two corners, such as a pillow's, where the cell
-  diagonally past the tip is the walker's own. And on a cube, patches of cells show up again
-  within the ambiguous quarter, a whole face past the corner. The other reading would mark every
-  place that has a corner between its two routes.
-- **May an edge be glued to itself?** We count that as gluing it twice, and refuse it.
-- **Are there diagonal lines?** We say no. A heading is one of a face's four directions.
-- **What does a stamp do where it doesn't fit?** It's refused whole. A separate call paints the
-  parts that fit, and returns the rest.
-- **Do views have to be fast across hundreds of faces?** We say no, and find each place by walking
-  to it. Stepping on from its neighbor would be faster, but harder to prove.
-- **Should importers be able to compare shapes, surfaces and patches with `==`?** They can't today.
+None.
 
 ## Rules that must always hold
 1. If I step across a seam and back, I'm where I was, and facing the way I was.
@@ -32,8 +16,30 @@
 9. A line has each single step once, and ends only where it falls off or closes.
 10. Each item of a stamp is painted or reported, and no other cell changes.
 11. I can release a program that calls any of the package's functions.
+12. If I replay a route with ordinary steps and turns, I enter no wall, end at the goal, and pay
+    just its total. If I follow a spread's way back, I end at the start that it named.
+13. Nothing is cheaper than a reported total, and nothing within the budget is reported as out of
+    reach.
+14. Seams make no difference: cutting a face in two and gluing it back changes no total, no nearest
+    start and no route's moves.
+15. A search's time and memory go by the cells within the budget, and a route's by those no dearer
+    than its goal, never by the size of the shape.
 
 ## Other rules
+- A flipped joint is a half twist, which swaps a walker's left and right, whichever two sides meet.
+  So a cube has no flipped joint.
+- An edge can't be glued to itself. That counts as gluing it twice.
+- There are no diagonal lines. A heading is one of a face's four directions.
+- The two routes to a place in a neighborhood disagree if they reach one cell but face different
+  ways, and also if only one of them falls off an open edge. If both fall off, the place is outside.
+- A place near a corner isn't ambiguous if the two routes agree. So nothing is marked at the tip of
+  a cone made of one or two corners, such as a pillow's, where the cell diagonally past the tip is
+  the walker's own. And on a cube, patches of cells show up again within the ambiguous quarter, a
+  whole face past the corner.
+- A view across hundreds of faces doesn't have to be fast.
+- A stamp that doesn't fit is refused whole. A separate call paints the parts that fit, and returns
+  the rest.
+- Importers can't compare shapes, surfaces or patches with `==`.
 - A window that reaches far enough around a shape may show one cell several times.
 - A line closes only when its cell, heading and handedness all repeat, so on a twisted band it takes
   two laps.
@@ -42,3 +48,11 @@
 - A patch made from text has its middle character at (0, 0), or the later of two middle ones.
 - A cube's faces are numbered front, right, back, left, top and bottom. They unfold as a cross
   around the front, with the back beyond the right.
+- A search pays for each cell that it steps into, and never enters a wall. A start is free, and may
+  be on a wall. A total may equal the budget, which is the largest Int unless one is given.
+- In a spread, a tie for the nearest start goes to the earlier in the list, and a tie for the way
+  back to north, east, south, then west. Cells are listed by total, then face, row and column.
+- Of the cheapest routes, the answer has the fewest moves. Of those, at the first move where two
+  differ, forward beats right, and right beats left.
+- A search only asks for the costs of the cells that it comes to, and of a route's goal. So a cost
+  below 1 anywhere else goes unnoticed.
