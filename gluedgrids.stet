@@ -33,3 +33,8 @@ pub type Routes = shape.Routes
 pub type Sample<T: Owned> = surface.Sample<T>
 pub type Misfit = surface.Misfit
 pub type MisfitReason = surface.MisfitReason
+
+pub type Cost = shape.Cost
+pub type Total = shape.Total
+pub type Spread = shape.Spread
+pub type Reach = shape.Reach

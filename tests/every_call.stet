@@ -42,6 +42,11 @@ fn use_shape(shape: Shape, pose: Pose, window: Window) {
   shape.neighborhood(pose, window).each((_, _, place) => Console.print("{place}"))
 }
 
+fn use_searches(shape: Shape, pose: Pose) {
+  spread = shape.spread([pose.cell], cell => if cell.x == 0 { none } else { 2 }, budget: 5)
+  Console.print("{(spread.cells(), spread.get(pose.cell))}")
+}
+
 // These calls don't need to copy a value.
 fn use_values<T: Owned>(shape: Shape, cell: Cell, window: Window, make: fn() -> T) {
   var surface = Surface<T>.filled_by(shape, _ => make())
@@ -74,6 +79,7 @@ fn main() {
   (pose, window) = (Pose(0, size - 1, 0), Window.around(size))
   for shape in shapes(size) {
     use_shape(shape, pose, window)
+    use_searches(shape, pose)
     use_values<Deed>(shape, pose.cell, window, () => Deed { number: size })
     use_copies<F64>(shape, pose, window, 0.5)
     use_copies<Int?>(shape, pose, window, none)

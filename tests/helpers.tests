@@ -1,4 +1,4 @@
-import gluedgrids { Cell, Direction, Edge, Joint, Pose, Shape }
+import gluedgrids { BoxFace, Cell, Direction, Edge, Joint, Pose, Shape }
 
 pub fn all_poses(shape: Shape) -> List<Pose> {
   var poses = List<Pose>()
@@ -27,8 +27,8 @@ pub fn Plan.shape(self, scale: Scale = 1) -> Shape {
     for side in Direction.all { edges.push(Edge(face, side)) }
   }
 
-  for at, edge in edges {
-    (pick, joint) = @partners[at] else continue
+  for index, edge in edges {
+    (pick, joint) = @partners[index] else continue
     if shape.seam(edge) is not none { continue }
     others = edges.filter(other => {
       other != edge and shape.seam(other) is none and shape.length(other) == shape.length(edge)
@@ -56,3 +56,8 @@ pub fn walk_slowly(shape: Shape, from: Pose, steps: Int) -> Pose? {
 
   pose
 }
+
+pub fn on_box(face: BoxFace, x: Int, y: Int) -> Cell { Cell { face: face.number, x, y } }
+
+// A cell of a shape that has one face.
+pub fn at(x: Int, y: Int) -> Cell { Cell { face: 0, x, y } }

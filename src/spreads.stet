@@ -1,0 +1,85 @@
+// Distances from a list of starting cells, found by Dijkstra's algorithm.
+
+part of shape
+
+// What it costs to step into a cell. Where a search asks for one, none is a wall.
+pub type Cost = Int where it >= 1
+
+// A sum of costs, or a limit on one.
+pub type Total = Int where it >= 0
+
+// How a spread came to a cell. `nearest` is a position in its list of starts. `way_back` is the
+// heading whose step leads to the previous cell, and is none on a start.
+pub data Reach { total: Total, nearest: Size, way_back: Direction? }
+
+// The map has its cells in the order that they're listed.
+pub type Spread { reached: Map<Cell, Reach> }
+
+// Returns none if the cell wasn't reached, or isn't on the shape.
+pub fn Spread.get(self, cell: Cell) -> Reach? { try @reached.get(cell) }
+
+// Lists the reached cells by total, and then by face, row and column.
+pub fn Spread.cells(self) -> List<Cell> { @reached.keys() }
+
+// Finds the least total from any start to each cell within the budget. A start isn't paid for, and
+// may be on a wall. Ties go to the earlier start, and then to north, east, south and west.
+pub fn Shape.spread(
+  self,
+  starts: [Cell],
+  cost_of: pure fn(Cell) -> Cost?,
+  budget: Total = Int.max_value(),
+) -> Spread {
+  var reached = Map<Cell, Reach>(), offers = Heap<Offer>()
+  for nearest, cell in starts {
+    if not @has(cell) { panic("a start isn't on the shape") }
+    offers.push(Offer { cell, reach: Reach { total: 0, nearest, way_back: none } }, is_taken_before)
+  }
+
+  // Every step costs something, so all of a cell's cheapest offers are made before one is taken.
+  while offers.pop(is_taken_before) is some(offer) {
+    decreases (Int.max_value() - reached.size, offers.size)
+
+    Offer { cell, reach } = offer
+    if not add_first(edit reached, cell, reach) { continue }
+    for heading in Direction.all {
+      to = @search_step(Pose { cell, heading }) else continue
+      if reached.has(to.cell) { continue }
+      cost = cost_of(to.cell) else continue
+      if cost > budget - reach.total { continue }
+      onward = Reach { ..reach, total: reach.total + cost, way_back: to.heading.opposite }
+      offers.push(Offer { cell: to.cell, reach: onward }, is_taken_before)
+    }
+  }
+
+  Spread { reached }
+}
+
+// One way to reach a cell, which may not be the best.
+data Offer { cell: Cell, reach: Reach }
+
+// This gives both the order of a spread's cells, and the winner among the offers for one cell.
+fn is_taken_before(a: Offer, b: Offer) -> Bool { a.rank() < b.rank() }
+
+fn Offer.rank(self) -> (Int, Int, Int, Int, Int, Int) {
+  way_back = if @reach.way_back is some(heading) { Int(heading) } else { -1 }
+  (@reach.total, @cell.face, @cell.y, @cell.x, @reach.nearest, way_back)
+}
+
+// An importer's release would refuse `step` in a search, since it takes a claim to meet its
+// `require`.
+fn Shape.search_step(self, from: Pose) -> Pose? {
+  if not @has(from.cell) { panic("a search stays on the shape") }
+  @step(from)
+}
+
+// Adds the entry unless the key has one, and returns whether it did. It goes by the map's size so
+// that an importer's release can see that a search ends, without using our claims.
+inline fn add_first<K: Key + Copy + Owned, V: Owned>(
+  edit map: Map<K, V>,
+  key: K,
+  take value: V,
+) -> Bool {
+  size = map.size
+  _ = map.position_or_insert(key, value)
+  map.size > size
+}
