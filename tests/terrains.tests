@@ -1,0 +1,26 @@
+import gluedgrids { Cell, Shape, Surface }
+import random
+
+// Most costs are small and alike, so that there are many ties.
+pub type Terrain = flat | maze | hills | cliffs
+
+pub fn Terrain.costs(self, shape: Shape, seed: u32) -> Surface<Int?> {
+  most = Int.max_value()
+  choices: List<Int?> = match self {
+    :flat => [1]
+    :maze => [1, 1, 1, none]
+    :hills => [1, 1, 2, 2, 3, 7, none]
+    :cliffs => [1, 1, 2, most / 2, most - 1, most, none]
+  }
+
+  var rng = random.new(seed)
+  Surface<Int?>.filled_by(shape, _ => choices[rng.below(choices.size)])
+}
+
+pub type SmallBudget = Int where 0 <= it <= 12
+
+pub fn all_cells(shape: Shape) -> List<Cell> {
+  var cells = List<Cell>()
+  shape.each_cell(cell => cells.push(cell))
+  cells
+}
