@@ -38,3 +38,6 @@ pub type Cost = shape.Cost
 pub type Total = shape.Total
 pub type Spread = shape.Spread
 pub type Reach = shape.Reach
+pub type Goal = shape.Goal
+pub type Move = shape.Move
+pub type Route = shape.Route

@@ -1,7 +1,7 @@
 // Faces, and the seams that join their edges. A Shape holds no values, so several surfaces can be
 // made from one.
 
-part steps, lines, neighborhoods, presets, spreads
+part steps, lines, neighborhoods, presets, spreads, routes
 
 import ./patch { Patch, Window }
 import ./pose { Cell, Direction, Pose }

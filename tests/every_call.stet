@@ -45,6 +45,10 @@ fn use_shape(shape: Shape, pose: Pose, window: Window) {
 fn use_searches(shape: Shape, pose: Pose) {
   spread = shape.spread([pose.cell], cell => if cell.x == 0 { none } else { 2 }, budget: 5)
   Console.print("{(spread.cells(), spread.get(pose.cell))}")
+
+  if shape.route(pose, :pose(pose.turned_left()), _ => 1, turn_cost: 1, budget: 5) is some(route) {
+    Console.print("{(route.moves, route.poses, route.total)}")
+  }
 }
 
 // These calls don't need to copy a value.
