@@ -36,7 +36,8 @@ pub fn Shape.route(
   trip.follow(trip.best_visits(efforts, best, cost_of), best, cost_of)
 }
 
-fn Goal.on_cell(self) -> Cell {
+// The cell where a route to this goal ends.
+pub fn Goal.on_cell(self) -> Cell {
   match self {
     :cell(cell) => cell
     :pose(pose) => pose.cell

@@ -1,10 +1,10 @@
 // A value for each cell of a shape.
 
-part stamps, overlays
+part stamps, overlays, searches
 
 import ./patch { Patch, Window, is_earlier, ranks_go_row_by_row }
 import ./pose { Cell, Pose }
-import ./shape { Place, Shape }
+import ./shape { Cost, Goal, Place, Route, Shape, Spread, Total }
 
 pub type Surface<T: Owned> { pub readonly shape: Shape, faces: List<Patch<T>> }
   claim @faces.size == @shape.face_count()

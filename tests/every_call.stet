@@ -1,7 +1,7 @@
 // Calls each public function, and each generic one with several kinds of value. test/importers.sh
 // releases this from another project.
 
-import gluedgrids { Cell, Edge, Patch, Pose, Shape, Surface, Window }
+import gluedgrids { Cell, Edge, Goal, Patch, Pose, Shape, Surface, Window }
 
 // A release then refuses any loop in the package that it can't show to end.
 must terminate
@@ -44,7 +44,7 @@ fn use_shape(shape: Shape, pose: Pose, window: Window) {
 
 fn use_searches(shape: Shape, pose: Pose) {
   spread = shape.spread([pose.cell], cell => if cell.x == 0 { none } else { 2 }, budget: 5)
-  Console.print("{(spread.cells(), spread.get(pose.cell))}")
+  Console.print("{(spread.cells(), spread.get(pose.cell), Goal.pose(pose).on_cell())}")
 
   if shape.route(pose, :pose(pose.turned_left()), _ => 1, turn_cost: 1, budget: 5) is some(route) {
     Console.print("{(route.moves, route.poses, route.total)}")
@@ -58,6 +58,8 @@ fn use_values<T: Owned>(shape: Shape, cell: Cell, window: Window, make: fn() -> 
   edit known = surface.at(cell)
   known = make()
   if edit surface.get(cell) is some(value) { value = make() }
+  Console.print("{surface.spread([cell], _ => 1).cells()}")
+  Console.print("{surface.route(Pose { cell }, :cell(cell), _ => none) is none}")
 
   var patch = Patch<T>.filled_by(window, (_, _) => make())
   if edit patch.get(0, 0) is some(item) { item = make() }
