@@ -54,16 +54,6 @@ fn Goal.has(self, pose: Pose) -> Bool {
 // All of a route's question but the costs, since a closure can't be stored.
 data Trip { shape: read Shape, from: Pose, goal: Goal, turn_cost: Total, budget: Total }
 
-// Every move adds to an effort, even a free turn.
-data Effort { total: Total, moves: Size }
-
-// A pose, and the effort of one way to it.
-data Visit { pose: Pose, effort: Effort }
-
-fn is_easier(a: Visit, b: Visit) -> Bool {
-  (a.effort.total, a.effort.moves) < (b.effort.total, b.effort.moves)
-}
-
 fn Trip.start(self) -> Visit { Visit { pose: @from, effort: Effort { total: 0, moves: 0 } } }
 
 // Returns none if an open edge, a wall or the budget rules the move out.
@@ -91,19 +81,19 @@ fn Trip.before(self, pose: Pose, move: Move) -> Pose? {
 }
 
 // The least effort for the goal, and for every pose that takes less.
-data Survey { efforts: Map<Pose, Effort>, best: Effort }
+data Survey { efforts: Efforts, best: Effort }
 
 fn Trip.survey(self, cost_of: pure fn(Cell) -> Cost?) -> Survey? {
-  var efforts = Map<Pose, Effort>(), waiting = Heap<Visit>()
+  var efforts = Efforts(), waiting = Heap<Visit>()
   waiting.push(@start(), is_easier)
   while waiting.pop(is_easier) is some(visit) {
     decreases (Int.max_value() - efforts.size, waiting.size)
 
     if @goal.has(visit.pose) { return Survey { efforts, best: visit.effort } }
-    if not add_first(edit efforts, visit.pose, visit.effort) { continue }
+    if not efforts.add_first(visit) { continue }
     for move in Move.all {
       next = @after(visit, move, cost_of) else continue
-      if not efforts.has(next.pose) { waiting.push(next, is_easier) }
+      if efforts.get(next.pose) is none { waiting.push(next, is_easier) }
     }
   }
 
@@ -113,7 +103,7 @@ fn Trip.survey(self, cost_of: pure fn(Cell) -> Cost?) -> Survey? {
 // The visits from which the goal can be reached with just the best effort in all.
 fn Trip.best_visits(
   self,
-  efforts: Map<Pose, Effort>,
+  efforts: Efforts,
   best: Effort,
   cost_of: pure fn(Cell) -> Cost?,
 ) -> Set<Visit> {

@@ -40,7 +40,12 @@ pub fn Shape.spread(
     decreases (Int.max_value() - reached.size, offers.size)
 
     Offer { cell, reach } = offer
-    if not add_first(edit reached, cell, reach) { continue }
+
+    // Going by the size lets an importer's release see that this loop ends, without our claims.
+    known = reached.size
+    _ = reached.position_or_insert(cell, reach)
+    if reached.size == known { continue }
+
     for heading in Direction.all {
       to = @search_step(Pose { cell, heading }) else continue
       if reached.has(to.cell) { continue }
@@ -70,16 +75,4 @@ fn Offer.rank(self) -> (Int, Int, Int, Int, Int, Int) {
 fn Shape.search_step(self, from: Pose) -> Pose? {
   if not @has(from.cell) { panic("a search stays on the shape") }
   @step(from)
-}
-
-// Adds the entry unless the key has one, and returns whether it did. It goes by the map's size so
-// that an importer's release can see that a search ends, without using our claims.
-inline fn add_first<K: Key + Copy + Owned, V: Owned>(
-  edit map: Map<K, V>,
-  key: K,
-  take value: V,
-) -> Bool {
-  size = map.size
-  _ = map.position_or_insert(key, value)
-  map.size > size
 }
