@@ -84,16 +84,18 @@ fn Trip.before(self, pose: Pose, move: Move) -> Pose? {
 data Survey { efforts: Efforts, best: Effort }
 
 fn Trip.survey(self, cost_of: pure fn(Cell) -> Cost?) -> Survey? {
-  var efforts = Efforts(), waiting = Heap<Visit>()
-  waiting.push(@start(), is_easier)
-  while waiting.pop(is_easier) is some(visit) {
-    decreases (Int.max_value() - efforts.size, waiting.size)
+  var efforts = Efforts(), waiting = Waiting()
+  waiting.push(@start(), is_likely_last: true)
+  while waiting.pop() is some(visit) {
+    decreases (Int.max_value() - efforts.size, waiting.size())
 
     if @goal.has(visit.pose) { return Survey { efforts, best: visit.effort } }
     if not efforts.add_first(visit) { continue }
     for move in Move.all {
       next = @after(visit, move, cost_of) else continue
-      if efforts.get(next.pose) is none { waiting.push(next, is_easier) }
+
+      // Every turn adds the same effort, so turns arrive in order.
+      if efforts.get(next.pose) is none { waiting.push(next, is_likely_last: move != :forward) }
     }
   }
 

@@ -3,7 +3,7 @@
 
 part steps, lines, neighborhoods, presets, spreads, routes
 
-import ./efforts { Effort, Efforts, Visit, is_easier }
+import ./efforts { Effort, Efforts, Visit, Waiting }
 import ./patch { Patch, Window }
 import ./pose { Cell, Direction, Pose }
 
