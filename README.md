@@ -1,7 +1,8 @@
 # gluedgrids
 
 Rectangular grids joined edge to edge into cubes, tubes, twisted bands or surfaces of your own,
-with steps and neighborhoods that turn correctly across every seam.
+with steps and neighborhoods that turn correctly across every seam, and searches for distances and
+cheapest routes.
 
 Add it to a Stet project with `stet add PATH_TO_THIS_FOLDER local/gluedgrids`.
 
@@ -91,6 +92,78 @@ A step takes constant time. A walk, and each place in a neighborhood or a stamp,
 seam on the way, but goes around a loop at most twice. So a view across hundreds of faces is slow:
 4,096 cells square takes about 0.5 s on one face, and 20 s on faces of 16 by 16.
 
+## Distances and routes
+Both searches take a closure that gives the `Cost` of stepping into a cell, which is 1 or more, or
+none for a wall. On a `Surface` it's passed the cell's value, and on a `Shape` the cell. A start
+isn't paid for, and may be on a wall. A total may equal the optional `budget`, but not exceed it.
+
+A **spread** goes out from a list of cells, and says how far each cell is and whose it is.
+```stet
+import local/gluedgrids { Cell, Cost, Shape, Surface }
+
+table cost_of(symbol: Char) -> Cost? {
+  '#'  => none
+  '^'  => 3
+  else => 1
+}
+
+fn main() {
+  var land = Surface<Char>.filled(Shape.tube(8, 1), '.')
+  land.set(Cell { face: 0, x: 1, y: 0 }, '#')
+  land.set(Cell { face: 0, x: 4, y: 0 }, '^')
+
+  towns = [Cell { face: 0, x: 0, y: 0 }, Cell { face: 0, x: 3, y: 0 }]
+  spread = land.spread(towns, cost_of, budget: 2)
+  for cell in spread.cells() {
+    reach = spread.get(cell) else continue
+    Console.print("{cell.x} is {reach.total} from town {reach.nearest}")
+  }
+}
+```
+```text
+0 is 0 from town 0
+3 is 0 from town 1
+2 is 1 from town 1
+7 is 1 from town 0
+6 is 2 from town 0
+```
+- `get(cell)` is none if the cell wasn't reached. Otherwise it's a `Reach`, with the least `total`,
+  the position of the `nearest` start, and the `way_back`. That's the heading whose step leads to
+  the previous cell, and is none on a start. Ties go to the earlier start, and then to north, east,
+  south and west.
+- `cells()` makes a list of the reached cells, by total and then by face, row and column.
+
+A **route** takes a walker to a `Goal`, which is `:cell(cell)` or an exact `:pose(pose)`. Its
+`on_cell()` is the cell, either way.
+```stet
+import local/gluedgrids { BoxFace, Cell, Pose, Shape }
+
+fn main() {
+  planet = Shape.cube(3)
+  walker = Pose(BoxFace.front.number, 1, 1, :north)
+  pole = Cell { face: BoxFace.top.number, x: 1, y: 1 }
+  home = Cell { face: BoxFace.back.number, x: 1, y: 1 }
+
+  found =
+    planet.route(walker, :cell(home), cell => if cell == pole { none } else { 1 }, turn_cost: 1)
+  if found is some(route) {
+    // [right, forward, forward, forward, forward, forward, forward] costs 7
+    Console.print("{route.moves} costs {route.total}")
+  }
+}
+```
+- A `Route` has its `moves`, the `poses` after each, and its `total`. The answer is none if there's
+  no route within the budget.
+- Each `Move` is `:forward`, `:right` or `:left`, by the walker's own hands. A quarter turn costs
+  `turn_cost`, which is 0 by default.
+- A route has the least total, and then the fewest moves. After that, at the first move where two
+  differ, forward beats right and right beats left.
+
+Time and memory go by the cells within the budget, and for a route by those no dearer than its goal.
+Spreading over a cube of 512 takes about 0.5 s and 140 MB, and crossing it 1 to 3 s and 300 MB. To
+find that there's no route, a search tries all that's within its budget, unless the goal is a wall.
+So give a budget on a huge shape.
+
 ## What's proved
 These hold for every shape that can be built, at any size.
 - Edges of different lengths are never glued, and no edge is glued twice. Any two open edges of one
@@ -138,5 +211,6 @@ often and in what order `filled_by` calls its closure, the wording of errors, an
 which imports the package can be released (test/importers.sh).
 
 **Checked at run time:** a size below 1, an inside-out window, or a cell, pose or face that isn't on
-the shape is the caller's mistake, and panics. `get`, `has`, `seam` and `glue` accept any cell or
-edge, so test outside input with `has`. A surface or patch that's too large for memory also panics.
+the shape is the caller's mistake, and panics. So is a negative turn cost or budget, or a cost below
+1 on a cell that a search asks about. `get`, `has`, `seam` and `glue` accept any cell or edge, so
+test outside input with `has`. A surface, patch or search that's too large for memory also panics.
