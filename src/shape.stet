@@ -4,6 +4,7 @@
 part steps, lines, neighborhoods, presets, spreads, routes
 
 import ./efforts { Effort, Efforts, Visit, Waiting }
+import ./offers { Offer, Offers, is_taken_before }
 import ./patch { Patch, Window }
 import ./pose { Cell, Direction, Pose }
 

@@ -29,15 +29,15 @@ pub fn Shape.spread(
   cost_of: pure fn(Cell) -> Cost?,
   budget: Total = Int.max_value(),
 ) -> Spread {
-  var reached = Map<Cell, Reach>(), offers = Heap<Offer>()
+  var reached = Map<Cell, Reach>(), offers = Offers()
   for nearest, cell in starts {
     if not @has(cell) { panic("a start isn't on the shape") }
-    offers.push(Offer { cell, reach: Reach { total: 0, nearest, way_back: none } }, is_taken_before)
+    offers.push(Offer { cell, reach: Reach { total: 0, nearest, way_back: none } })
   }
 
   // Every step costs something, so all of a cell's cheapest offers are made before one is taken.
-  while offers.pop(is_taken_before) is some(offer) {
-    decreases (Int.max_value() - reached.size, offers.size)
+  while offers.pop() is some(offer) {
+    decreases (Int.max_value() - reached.size, offers.size())
 
     Offer { cell, reach } = offer
 
@@ -52,22 +52,11 @@ pub fn Shape.spread(
       cost = cost_of(to.cell) else continue
       if cost > budget - reach.total { continue }
       onward = Reach { ..reach, total: reach.total + cost, way_back: to.heading.opposite }
-      offers.push(Offer { cell: to.cell, reach: onward }, is_taken_before)
+      offers.push(Offer { cell: to.cell, reach: onward })
     }
   }
 
   Spread { reached }
-}
-
-// One way to reach a cell, which may not be the best.
-data Offer { cell: Cell, reach: Reach }
-
-// This gives both the order of a spread's cells, and the winner among the offers for one cell.
-fn is_taken_before(a: Offer, b: Offer) -> Bool { a.rank() < b.rank() }
-
-fn Offer.rank(self) -> (Int, Int, Int, Int, Int, Int) {
-  way_back = if @reach.way_back is some(heading) { Int(heading) } else { -1 }
-  (@reach.total, @cell.face, @cell.y, @cell.x, @reach.nearest, way_back)
 }
 
 // An importer's release would refuse `step` in a search, since it takes a claim to meet its
