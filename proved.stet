@@ -1,11 +1,11 @@
 // Laws about several calls. This file and its parts are only here for their proofs, and users can't
 // import them.
 
-part proofs/lines, proofs/panics, proofs/presets, proofs/stamps, proofs/values
+part proofs/lines, proofs/panics, proofs/presets, proofs/spreads, proofs/stamps, proofs/values
 
 import ./src/patch { Patch, Window }
 import ./src/pose { Cell, Direction, Pose }
-import ./src/shape { Edge, Joint, Length, Seam, Shape, is_box, is_one_face }
+import ./src/shape { Cost, Edge, Joint, Length, Seam, Shape, Spread, Total, is_box, is_one_face }
 import ./src/surface { Misfit, Overlay, Sample, Surface }
 
 // The other claims are stated in terms of these methods, so a slip in one would change them too.
