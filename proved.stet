@@ -5,7 +5,10 @@ part proofs/lines, proofs/panics, proofs/presets, proofs/spreads, proofs/stamps,
 
 import ./src/patch { Patch, Window }
 import ./src/pose { Cell, Direction, Pose }
-import ./src/shape { Cost, Edge, Joint, Length, Seam, Shape, Spread, Total, is_box, is_one_face }
+import ./src/shape {
+  Cost, Edge, Joint, Length, Reach, Seam, Shape, Spread, Spreading, Total, is_box, is_one_face,
+  way_is_matched,
+}
 import ./src/surface { Misfit, Overlay, Sample, Surface }
 
 // The other claims are stated in terms of these methods, so a slip in one would change them too.

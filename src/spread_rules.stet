@@ -130,3 +130,17 @@ proof fn steps_find_their_source(shape: Shape, cell: Cell, heading: Direction) {
         and way.reach.way_back == to.heading.opposite)
   }
 }
+
+// Lets other modules' proofs name the way that they have in mind.
+pub proof fn way_is_matched(
+  question: Spreading,
+  cost_of: fn(Cell) -> Cost?,
+  spread: Spread,
+  cell: Cell,
+  reach: Reach,
+) {
+  require question.is_answer(cost_of, spread)
+
+  spec way = Offer { cell, reach }
+  claim if question.is_way(cost_of, spread.reached, way) { is_matched(way, spread.reached) }
+}
