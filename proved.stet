@@ -6,8 +6,8 @@ part proofs/lines, proofs/panics, proofs/presets, proofs/spreads, proofs/stamps,
 import ./src/patch { Patch, Window }
 import ./src/pose { Cell, Direction, Pose }
 import ./src/shape {
-  Cost, Edge, Joint, Length, Reach, Seam, Shape, Spread, Spreading, Total, is_box, is_one_face,
-  way_is_matched,
+  Cost, Edge, Goal, Joint, Length, Reach, Seam, Shape, Spread, Spreading, Total, is_box,
+  is_one_face, way_is_matched,
 }
 import ./src/surface { Misfit, Overlay, Sample, Surface }
 

@@ -54,3 +54,16 @@ pub fn fill_any_shape<T: Owned + Copy>(shape: Shape, value: T) {
 
   _ = Surface<T>.filled(shape, value)
 }
+
+pub fn route_over(
+  shape: Shape,
+  from: Pose,
+  goal: Goal,
+  costs: Map<Cell, Cost>,
+  turn_cost: Total,
+  budget: Total,
+) {
+  require shape.has(from.cell) and shape.has(goal.on_cell())
+
+  _ = shape.route(from, goal, cell => try costs.get(cell), turn_cost, budget)
+}

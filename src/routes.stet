@@ -28,12 +28,43 @@ pub fn Shape.route(
 ) -> Route? {
   require @has(from.cell) and @has(goal.on_cell())
 
+  spec question = Trip { shape: self, from, goal, turn_cost, budget }
+  claim if result is some(route) { question.is_real(cost_of, route) }
+  claim every moves: [Move] { not question.is_beaten_by(cost_of, result, moves) }
+
   // A search would have to try every cell in reach to find this out.
-  if goal.on_cell() != from.cell and cost_of(goal.on_cell()) is none { return none }
+  if goal.on_cell() != from.cell and cost_of(goal.on_cell()) is none {
+    prove every moves: [Move] { question.price(cost_of, from, moves) is none } by {
+      walls_are_out_of_reach(question, cost_of, from, moves)
+    }
+
+    return none
+  }
 
   trip = Trip { shape: self, from, goal, turn_cost, budget }
-  Survey { efforts, best } = try trip.survey(cost_of)
-  trip.follow(trip.best_visits(efforts, best, cost_of), best, cost_of)
+  survey = trip.survey(cost_of)
+  end = survey.arrival else {
+    prove every moves: [Move] { not trip.is_beaten_by(cost_of, none, moves) } by {
+      arrival_is_easiest(trip, cost_of, survey, trip.start(), moves)
+    }
+
+    return none
+  }
+
+  best = end.effort
+  visits = trip.best_visits(survey.efforts, best, cost_of)
+  prove trip.is_on_best(cost_of, survey.efforts, best, visits, end)
+  proof start_is_marked(trip, cost_of, survey.efforts, best, visits, end)
+  proof following_is_best(trip, cost_of, survey.efforts, best, visits, trip.start(), best.moves)
+  route = trip.follow(visits, best, cost_of)
+  prove every moves: [Move] { not trip.is_beaten_by(cost_of, route, moves) } by {
+    arrival_is_easiest(trip, cost_of, survey, trip.start(), moves)
+    if trip.is_best_from(cost_of, best, trip.start(), moves) {
+      following_wins_ties(trip, cost_of, survey, best, visits, trip.start(), moves)
+    }
+  }
+
+  route
 }
 
 // The cell where a route to this goal ends.
@@ -58,6 +89,8 @@ fn Trip.start(self) -> Visit { Visit { pose: @from, effort: Effort { total: 0, m
 
 // Returns none if an open edge, a wall or the budget rules the move out.
 fn Trip.after(self, visit: Visit, move: Move, cost_of: pure fn(Cell) -> Cost?) -> Visit? {
+  claim if @shape.has(visit.pose.cell) { result == @onward(cost_of, visit, move) }
+
   pose = match move {
     :forward => try @shape.search_step(visit.pose)
     :right => visit.pose.turned_right()
@@ -80,26 +113,53 @@ fn Trip.before(self, pose: Pose, move: Move) -> Pose? {
   }
 }
 
-// The least effort for the goal, and for every pose that takes less.
-data Survey { efforts: Efforts, best: Effort }
+// An easiest visit to the goal, if there is one, and the least effort for each pose that takes
+// less.
+data Survey { efforts: Efforts, arrival: Visit? }
 
-fn Trip.survey(self, cost_of: pure fn(Cell) -> Cost?) -> Survey? {
+fn Trip.survey(self, cost_of: pure fn(Cell) -> Cost?) -> Survey {
+  proved require @shape.has(@from.cell)
+
+  claim @is_surveyed(cost_of, result)
+
   var efforts = Efforts(), waiting = Waiting()
   waiting.push(@start(), is_likely_last: true)
   while waiting.pop() is some(visit) {
+    invariant @is_surveying(cost_of, efforts, waiting)
     decreases (Int.max_value() - efforts.size, waiting.size())
 
-    if @goal.has(visit.pose) { return Survey { efforts, best: visit.effort } }
-    if not efforts.add_first(visit) { continue }
-    for move in Move.all {
-      next = @after(visit, move, cost_of) else continue
-
-      // Every turn adds the same effort, so turns arrive in order.
-      if efforts.get(next.pose) is none { waiting.push(next, is_likely_last: move != :forward) }
-    }
+    if @goal.has(visit.pose) { return Survey { efforts, arrival: visit } }
+    if efforts.add_first(visit) { @queue_moves(visit, efforts, cost_of, edit waiting) }
   }
 
-  none
+  Survey { efforts, arrival: none }
+}
+
+fn Trip.queue_moves(
+  self,
+  visit: Visit,
+  efforts: Efforts,
+  cost_of: pure fn(Cell) -> Cost?,
+  edit waiting: Waiting,
+) {
+  proved require @shape.has(visit.pose.cell)
+
+  claim every next: Visit {
+    is_next = any move: Move { @onward(cost_of, visit, move) == next }
+    waiting.has(next) == ((is_next and efforts.get(next.pose) is none) or (old waiting).has(next))
+  }
+
+  for done, move in Move.all {
+    invariant every next: Visit {
+      is_next = any tried: Move { Int(tried) < done and @onward(cost_of, visit, tried) == next }
+      waiting.has(next) == ((is_next and efforts.get(next.pose) is none) or (old waiting).has(next))
+    }
+
+    next = @after(visit, move, cost_of) else continue
+
+    // Every turn adds the same effort, so turns arrive in order.
+    if efforts.get(next.pose) is none { waiting.push(next, is_likely_last: move != :forward) }
+  }
 }
 
 // The visits from which the goal can be reached with just the best effort in all.
@@ -109,34 +169,105 @@ fn Trip.best_visits(
   best: Effort,
   cost_of: pure fn(Cell) -> Cost?,
 ) -> Set<Visit> {
-  var visits = Set<Visit>(), done = 0
-  for heading in Direction.all {
-    for is_mirrored in [false, true] {
-      pose = Pose { cell: @goal.on_cell(), heading, is_mirrored }
-      if @goal.has(pose) { visits.add(Visit { pose, effort: best }) }
-    }
-  }
+  proved require @shape.has(@goal.on_cell())
 
+  claim @is_marked(cost_of, efforts, best, result)
+
+  var visits = @arrivals(best), done = 0
   while done < visits.size {
+    invariant 0 <= done <= visits.size and @are_on_best(cost_of, efforts, best, visits)
+    invariant every pose: Pose {
+      if @is_done(pose) { visits.has(Visit { pose, effort: best }) }
+    }
+
+    invariant every at in 0..done {
+      every previous: Visit, move: Move {
+        if is_known(efforts, previous) and @onward(cost_of, previous, move) == visits.key_at(at) {
+          visits.has(previous)
+        }
+      }
+    }
+
     decreases Int.max_value() - done
 
-    visit = visits.key_at(done)
-    for move in Move.all {
-      pose = @before(visit.pose, move) else continue
-      effort = efforts.get(pose) else continue
-      previous = Visit { pose, effort }
-      if @after(previous, move, cost_of) == visit { visits.add(previous) }
-    }
-
+    @mark_previous(visits.key_at(done), efforts, cost_of, edit visits)
     done += 1
   }
 
   visits
 }
 
+// Each pose that's at the goal, with that effort.
+fn Trip.arrivals(self, effort: Effort) -> Set<Visit> {
+  claim every visit: Visit {
+    result.has(visit) == (@is_done(visit.pose) and visit.effort == effort)
+  }
+
+  var visits = Set<Visit>()
+  for done, heading in Direction.all {
+    invariant every visit: Visit {
+      visits.has(visit)
+        == (@is_done(visit.pose) and visit.effort == effort and Int(visit.pose.heading) < done)
+    }
+
+    for is_mirrored in [false, true] {
+      pose = Pose { cell: @goal.on_cell(), heading, is_mirrored }
+      if @goal.has(pose) { visits.add(Visit { pose, effort }) }
+    }
+  }
+
+  visits
+}
+
+// Adds the known visits from which one move leads to this one.
+fn Trip.mark_previous(
+  self,
+  visit: Visit,
+  efforts: Efforts,
+  cost_of: pure fn(Cell) -> Cost?,
+  edit visits: Set<Visit>,
+) {
+  proved require @shape.has(visit.pose.cell)
+
+  claim (old visits).keys().is_prefix_of(visits.keys())
+  claim every previous: Visit {
+    leads_here = any move: Move { @onward(cost_of, previous, move) == visit }
+    visits.has(previous)
+      == ((leads_here and is_known(efforts, previous)) or (old visits).has(previous))
+  }
+
+  for done, move in Move.all {
+    invariant (old visits).keys().is_prefix_of(visits.keys())
+    invariant every previous: Visit {
+      leads_here = any tried: Move {
+        Int(tried) < done and @onward(cost_of, previous, tried) == visit
+      }
+
+      visits.has(previous)
+        == ((leads_here and is_known(efforts, previous)) or (old visits).has(previous))
+    }
+
+    proof moves_can_be_undone(self, cost_of, visit.pose, move)
+    pose = @before(visit.pose, move) else continue
+    effort = efforts.get(pose) else continue
+    previous = Visit { pose, effort }
+    if @after(previous, move, cost_of) == visit { visits.add(previous) }
+  }
+}
+
 fn Trip.follow(self, visits: Set<Visit>, best: Effort, cost_of: pure fn(Cell) -> Cost?) -> Route {
+  proved require @shape.has(@from.cell)
+
+  spec all = @followed(cost_of, visits, @start(), best.moves)
+  claim result.moves == all and result.total == best.total
+  claim @are_poses_after(cost_of, result.moves, result.poses)
+
   var moves = List<Move>(), poses = List<Pose>(), visit = @start()
-  for _ in 0..best.moves {
+  for done in 0..best.moves {
+    invariant moves + @followed(cost_of, visits, visit, best.moves - done) == all
+    invariant @shape.has(visit.pose.cell)
+    invariant @are_poses_after(cost_of, moves, poses) and visit.pose == (poses.last() else @from)
+
     (move, next) =
       @first_move(visit, visits, cost_of) else panic("a best route goes on to the goal")
     moves.push(move)
@@ -154,6 +285,12 @@ fn Trip.first_move(
   visits: Set<Visit>,
   cost_of: pure fn(Cell) -> Cost?,
 ) -> (Move, Visit)? {
+  proved require @shape.has(visit.pose.cell)
+
+  spec chosen = @chosen(cost_of, visits, visit)
+  claim (result is not none) == @is_marked_move(cost_of, visits, visit, chosen)
+  claim if result is some((move, next)) { move == chosen and @onward(cost_of, visit, move) == next }
+
   for move in Move.all {
     if @after(visit, move, cost_of) is some(next) and visits.has(next) { return (move, next) }
   }

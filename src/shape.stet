@@ -1,7 +1,7 @@
 // Faces, and the seams that join their edges. A Shape holds no values, so several surfaces can be
 // made from one.
 
-part steps, lines, neighborhoods, presets, spreads, spread_rules, routes
+part steps, lines, neighborhoods, presets, spreads, spread_rules, routes, route_rules, route_proofs
 
 import ./efforts { Effort, Efforts, Visit, Waiting }
 import ./offers { Offer, Offers, is_taken_before }

@@ -1,0 +1,331 @@
+// What each pass of the route search finds, and why that makes the best route. None of this runs.
+
+part of shape
+
+const most_moves = 1 << 56  // No Size is larger.
+
+spec fn Trip.onward(self, cost_of: fn(Cell) -> Cost?, visit: Visit, move: Move) -> Visit? {
+  Played { pose, cost } = try @played(cost_of, visit.pose, move)
+  Effort { total, moves } = visit.effort
+  if total + cost > @budget or moves == most_moves { return none }
+  Visit { pose, effort: Effort { total: total + cost, moves: moves + 1 } }
+}
+
+spec fn is_known(efforts: Efforts, visit: Visit) -> Bool { efforts.get(visit.pose) == visit.effort }
+
+spec fn is_at_most(a: Effort, b: Effort) -> Bool { (a.total, a.moves) <= (b.total, b.moves) }
+
+// The visit's pose is known, with that effort or a smaller one.
+spec fn is_covered(efforts: Efforts, visit: Visit) -> Bool {
+  efforts.get(visit.pose) is some(effort) and is_at_most(effort, visit.effort)
+}
+
+// The visit is the start, or else is one move on from a known visit.
+spec fn Trip.is_found(self, cost_of: fn(Cell) -> Cost?, efforts: Efforts, visit: Visit) -> Bool {
+  visit == @start() or any previous: Visit, move: Move {
+    is_known(efforts, previous) and @onward(cost_of, previous, move) == visit
+  }
+}
+
+spec fn Trip.are_sound(self, cost_of: fn(Cell) -> Cost?, efforts: Efforts) -> Bool {
+  every visit: Visit {
+    if is_known(efforts, visit) {
+      @shape.has(visit.pose.cell)
+        and not @is_done(visit.pose)
+        and visit.effort.moves < efforts.size
+        and @is_found(cost_of, efforts, visit)
+    }
+  }
+}
+
+// This holds each time that the first pass is about to take a visit.
+spec fn Trip.is_surveying(
+  self,
+  cost_of: fn(Cell) -> Cost?,
+  efforts: Efforts,
+  waiting: Waiting,
+) -> Bool {
+  are_found = every visit: Visit {
+    if waiting.has(visit) { @is_found(cost_of, efforts, visit) }
+  }
+
+  is_none_lost = every visit: Visit {
+    if @is_found(cost_of, efforts, visit) { waiting.has(visit) or is_covered(efforts, visit) }
+  }
+
+  are_harder = every visit: Visit, pose: Pose {
+    if waiting.has(visit) and efforts.get(pose) is some(effort) { is_at_most(effort, visit.effort) }
+  }
+
+  @are_sound(cost_of, efforts) and are_found and is_none_lost and are_harder
+}
+
+// What the first pass leaves. It has only passed over visits that take the best effort or more.
+spec fn Trip.is_surveyed(self, cost_of: fn(Cell) -> Cost?, survey: Survey) -> Bool {
+  Survey { efforts, arrival } = survey
+  is_complete = every visit: Visit {
+    if @is_found(cost_of, efforts, visit) {
+      is_covered(efforts, visit) or (arrival is some(end) and is_at_most(end.effort, visit.effort))
+    }
+  }
+
+  @are_sound(cost_of, efforts)
+    and is_complete
+    and if arrival is some(end) { @is_done(end.pose) and @is_found(cost_of, efforts, end) }
+}
+
+// A visit is marked if it's at the goal with the best effort, or leads to one that's marked.
+spec fn Trip.is_on_best(
+  self,
+  cost_of: fn(Cell) -> Cost?,
+  efforts: Efforts,
+  best: Effort,
+  visits: Set<Visit>,
+  visit: Visit,
+) -> Bool {
+  (@is_done(visit.pose) and visit.effort == best)
+    or (is_known(efforts, visit)
+      and any move: Move { @is_marked_move(cost_of, visits, visit, move) })
+}
+
+spec fn Trip.is_marked_move(
+  self,
+  cost_of: fn(Cell) -> Cost?,
+  visits: Set<Visit>,
+  visit: Visit,
+  move: Move,
+) -> Bool {
+  @onward(cost_of, visit, move) is some(next) and visits.has(next)
+}
+
+spec fn Trip.are_on_best(
+  self,
+  cost_of: fn(Cell) -> Cost?,
+  efforts: Efforts,
+  best: Effort,
+  visits: Set<Visit>,
+) -> Bool {
+  every visit: Visit {
+    if visits.has(visit) {
+      @shape.has(visit.pose.cell)
+        and visit.effort.moves <= best.moves
+        and @is_on_best(cost_of, efforts, best, visits, visit)
+    }
+  }
+}
+
+// What the second pass leaves.
+spec fn Trip.is_marked(
+  self,
+  cost_of: fn(Cell) -> Cost?,
+  efforts: Efforts,
+  best: Effort,
+  visits: Set<Visit>,
+) -> Bool {
+  @are_on_best(cost_of, efforts, best, visits) and every visit: Visit {
+    if @is_on_best(cost_of, efforts, best, visits, visit) { visits.has(visit) }
+  }
+}
+
+// The moves that the third pass makes from a visit.
+spec fn Trip.followed(
+  self,
+  cost_of: fn(Cell) -> Cost?,
+  visits: Set<Visit>,
+  visit: Visit,
+  count: Int,
+) -> [Move] {
+  if count <= 0 { return [] }
+  move = @chosen(cost_of, visits, visit)
+  next = @onward(cost_of, visit, move) else return []
+  [move] + @followed(cost_of, visits, next, count - 1)
+}
+
+spec fn Trip.chosen(self, cost_of: fn(Cell) -> Cost?, visits: Set<Visit>, visit: Visit) -> Move {
+  if @is_marked_move(cost_of, visits, visit, :forward) { return :forward }
+  if @is_marked_move(cost_of, visits, visit, :right) { :right } else { :left }
+}
+
+proof fn walls_are_out_of_reach(trip: Trip, cost_of: fn(Cell) -> Cost?, pose: Pose, moves: [Move]) {
+  require pose.cell != trip.goal.on_cell() and cost_of(trip.goal.on_cell()) is none
+
+  claim trip.price(cost_of, pose, moves) is none
+
+  if moves.size > 0 and trip.played(cost_of, pose, moves[0]) is some(first) {
+    walls_are_out_of_reach(trip, cost_of, first.pose, moves[1..])
+  }
+}
+
+// No way on from a visit that was found takes less effort than the arrival did.
+proof fn arrival_is_easiest(
+  trip: Trip,
+  cost_of: fn(Cell) -> Cost?,
+  survey: Survey,
+  visit: Visit,
+  moves: [Move],
+) {
+  require trip.is_surveyed(cost_of, survey) and trip.is_found(cost_of, survey.efforts, visit)
+
+  claim if trip.price(cost_of, visit.pose, moves) is some(price)
+      and visit.effort.total + price <= trip.budget {
+    survey.arrival is some(end)
+      and (end.effort.total, end.effort.moves)
+        <= (visit.effort.total + price, visit.effort.moves + moves.size)
+  }
+
+  if survey.efforts.get(visit.pose) is some(effort) {
+    spec known = Visit { ..visit, effort }
+    prove is_known(survey.efforts, known)
+      and not trip.is_done(known.pose)
+      and effort.moves < most_moves
+    if moves.size > 0 and trip.onward(cost_of, known, moves[0]) is some(next) {
+      arrival_is_easiest(trip, cost_of, survey, next, moves[1..])
+    }
+  }
+}
+
+// The moves lead from the visit to the goal, with just the best effort in all.
+spec fn Trip.is_best_from(
+  self,
+  cost_of: fn(Cell) -> Cost?,
+  best: Effort,
+  visit: Visit,
+  moves: [Move],
+) -> Bool {
+  @price(cost_of, visit.pose, moves) == best.total - visit.effort.total
+    and moves.size == best.moves - visit.effort.moves
+}
+
+// Both passes are done, and the goal was reached with that effort.
+spec fn Trip.is_ready(
+  self,
+  cost_of: fn(Cell) -> Cost?,
+  survey: Survey,
+  best: Effort,
+  visits: Set<Visit>,
+) -> Bool {
+  @is_surveyed(cost_of, survey)
+    and survey.arrival?.effort == best
+    and best.total <= @budget
+    and @is_marked(cost_of, survey.efforts, best, visits)
+}
+
+proof fn best_routes_are_marked(
+  trip: Trip,
+  cost_of: fn(Cell) -> Cost?,
+  survey: Survey,
+  best: Effort,
+  visits: Set<Visit>,
+  visit: Visit,
+  moves: [Move],
+) {
+  require trip.is_ready(cost_of, survey, best, visits)
+  require trip.is_found(cost_of, survey.efforts, visit)
+    and trip.is_best_from(cost_of, best, visit, moves)
+
+  claim visits.has(visit)
+
+  if moves.size > 0 {
+    prove is_covered(survey.efforts, visit)
+    if survey.efforts.get(visit.pose) is some(effort) {
+      spec known = Visit { ..visit, effort }
+      prove is_known(survey.efforts, known) and effort.moves < most_moves
+      prove trip.onward(cost_of, known, moves[0]) is not none
+      if trip.onward(cost_of, known, moves[0]) is some(next) {
+        arrival_is_easiest(trip, cost_of, survey, next, moves[1..])
+        prove known == visit
+        best_routes_are_marked(trip, cost_of, survey, best, visits, next, moves[1..])
+        prove trip.is_marked_move(cost_of, visits, visit, moves[0])
+      }
+    }
+  }
+
+  prove trip.is_on_best(cost_of, survey.efforts, best, visits, visit)
+}
+
+proof fn start_is_marked(
+  trip: Trip,
+  cost_of: fn(Cell) -> Cost?,
+  efforts: Efforts,
+  best: Effort,
+  visits: Set<Visit>,
+  visit: Visit,
+) {
+  require trip.are_sound(cost_of, efforts) and trip.is_marked(cost_of, efforts, best, visits)
+  require trip.is_found(cost_of, efforts, visit) and visits.has(visit)
+  decreases visit.effort.moves
+
+  claim visits.has(trip.start())
+
+  prove every previous: Visit, move: Move {
+    if is_known(efforts, previous) and trip.onward(cost_of, previous, move) == visit {
+      visits.has(trip.start())
+    }
+  } by {
+    prove trip.is_marked_move(cost_of, visits, previous, move)
+    prove trip.is_on_best(cost_of, efforts, best, visits, previous)
+    start_is_marked(trip, cost_of, efforts, best, visits, previous)
+  }
+}
+
+proof fn following_is_best(
+  trip: Trip,
+  cost_of: fn(Cell) -> Cost?,
+  efforts: Efforts,
+  best: Effort,
+  visits: Set<Visit>,
+  visit: Visit,
+  count: Int,
+) {
+  require trip.are_on_best(cost_of, efforts, best, visits) and visits.has(visit)
+  require count == best.moves - visit.effort.moves
+
+  claim trip.is_best_from(cost_of, best, visit, trip.followed(cost_of, visits, visit, count))
+
+  if count > 0 {
+    spec move = trip.chosen(cost_of, visits, visit)
+    prove trip.is_marked_move(cost_of, visits, visit, move)
+    if trip.onward(cost_of, visit, move) is some(next) {
+      following_is_best(trip, cost_of, efforts, best, visits, next, count - 1)
+      prove trip.followed(cost_of, visits, visit, count)[1..]
+        == trip.followed(cost_of, visits, next, count - 1)
+    }
+  }
+}
+
+proof fn following_wins_ties(
+  trip: Trip,
+  cost_of: fn(Cell) -> Cost?,
+  survey: Survey,
+  best: Effort,
+  visits: Set<Visit>,
+  visit: Visit,
+  moves: [Move],
+) {
+  require trip.is_ready(cost_of, survey, best, visits)
+  require visits.has(visit) and trip.is_best_from(cost_of, best, visit, moves)
+
+  claim not is_preferred(moves, trip.followed(cost_of, visits, visit, moves.size))
+
+  if moves.size > 0 {
+    prove is_known(survey.efforts, visit)
+    prove trip.onward(cost_of, visit, moves[0]) is not none
+    if trip.onward(cost_of, visit, moves[0]) is some(next) {
+      best_routes_are_marked(trip, cost_of, survey, best, visits, next, moves[1..])
+      following_wins_ties(trip, cost_of, survey, best, visits, next, moves[1..])
+      prove trip.is_marked_move(cost_of, visits, visit, moves[0])
+      prove if trip.chosen(cost_of, visits, visit) == moves[0] {
+        trip.followed(cost_of, visits, visit, moves.size)[1..]
+          == trip.followed(cost_of, visits, next, moves.size - 1)
+      }
+    }
+  }
+}
+
+proof fn moves_can_be_undone(trip: Trip, cost_of: fn(Cell) -> Cost?, pose: Pose, move: Move) {
+  require trip.shape.has(pose.cell)
+
+  claim every previous: Pose {
+    if trip.played(cost_of, previous, move)?.pose == pose { trip.before(pose, move) == previous }
+  }
+}
