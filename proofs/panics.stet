@@ -55,7 +55,17 @@ pub fn fill_any_shape<T: Owned + Copy>(shape: Shape, value: T) {
   _ = Surface<T>.filled(shape, value)
 }
 
-pub fn route_over(
+// The costs may be any, and a cell that has none is a wall.
+pub fn spread_anywhere(shape: Shape, starts: [Cell], costs: Map<Cell, Cost>, budget: Total) {
+  require every start in starts { shape.has(start) }
+
+  claim never panics
+  claim terminates
+
+  _ = shape.spread(starts, cell => try costs.get(cell), budget).cells()
+}
+
+pub fn route_anywhere(
   shape: Shape,
   from: Pose,
   goal: Goal,
@@ -64,6 +74,9 @@ pub fn route_over(
   budget: Total,
 ) {
   require shape.has(from.cell) and shape.has(goal.on_cell())
+
+  claim never panics except [efforts.too_many_poses]
+  claim terminates
 
   _ = shape.route(from, goal, cell => try costs.get(cell), turn_cost, budget)
 }

@@ -143,8 +143,3 @@ pub proof fn ties_go_clockwise_from_north(
     way_is_matched(question, cost_of, spread, cell, Reach { ..reach, way_back: heading })
   }
 }
-
-// A function that takes a closure is only proved if something calls it. These costs may be any.
-pub fn spread_over(shape: Shape, starts: [Cell], costs: Map<Cell, Cost>, budget: Total) -> Spread {
-  shape.spread(starts, cell => try costs.get(cell), budget)
-}

@@ -39,9 +39,11 @@ internal inline fn Efforts.add_first(edit self, visit: Visit) -> Bool {
   edit efforts = @by_heading.get_or_insert((pose.cell, pose.is_mirrored), [none; 4])
   if efforts[Int(pose.heading)] is not none { return false }
   efforts[Int(pose.heading)] = visit.effort
-  @size += 1
+  @size = Size.of(@size + 1) else too_many_poses()
   true
 }
+
+fn too_many_poses() -> never { panic("a search has more poses than memory can hold") }
 
 // A queue that gives out its easiest visit first. Those that arrive in order skip the heap.
 internal type Waiting { in_order: Deque<Visit>, others: Heap<Visit> }

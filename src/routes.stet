@@ -89,7 +89,9 @@ fn Trip.start(self) -> Visit { Visit { pose: @from, effort: Effort { total: 0, m
 
 // Returns none if an open edge, a wall or the budget rules the move out.
 fn Trip.after(self, visit: Visit, move: Move, cost_of: pure fn(Cell) -> Cost?) -> Visit? {
-  claim if @shape.has(visit.pose.cell) { result == @onward(cost_of, visit, move) }
+  proved require @shape.has(visit.pose.cell) and visit.effort.moves < most_moves
+
+  claim result == @onward(cost_of, visit, move)
 
   pose = match move {
     :forward => try @shape.search_step(visit.pose)
@@ -106,8 +108,10 @@ fn Trip.after(self, visit: Visit, move: Move, cost_of: pure fn(Cell) -> Cost?) -
 
 // The pose from which that move leads to this one.
 fn Trip.before(self, pose: Pose, move: Move) -> Pose? {
+  proved require @shape.has(pose.cell)
+
   match move {
-    :forward => (try @shape.search_step(pose.turned_around())).turned_around()
+    :forward => @shape.step_back(pose)
     :right => pose.turned_left()
     :left => pose.turned_right()
   }
@@ -142,7 +146,7 @@ fn Trip.queue_moves(
   cost_of: pure fn(Cell) -> Cost?,
   edit waiting: Waiting,
 ) {
-  proved require @shape.has(visit.pose.cell)
+  proved require @shape.has(visit.pose.cell) and visit.effort.moves < most_moves
 
   claim every next: Visit {
     is_next = any move: Move { @onward(cost_of, visit, move) == next }
@@ -169,7 +173,7 @@ fn Trip.best_visits(
   best: Effort,
   cost_of: pure fn(Cell) -> Cost?,
 ) -> Set<Visit> {
-  proved require @shape.has(@goal.on_cell())
+  proved require @shape.has(@goal.on_cell()) and @are_sound(cost_of, efforts)
 
   claim @is_marked(cost_of, efforts, best, result)
 
@@ -227,7 +231,7 @@ fn Trip.mark_previous(
   cost_of: pure fn(Cell) -> Cost?,
   edit visits: Set<Visit>,
 ) {
-  proved require @shape.has(visit.pose.cell)
+  proved require @shape.has(visit.pose.cell) and @are_sound(cost_of, efforts)
 
   claim (old visits).keys().is_prefix_of(visits.keys())
   claim every previous: Visit {
@@ -251,12 +255,19 @@ fn Trip.mark_previous(
     pose = @before(visit.pose, move) else continue
     effort = efforts.get(pose) else continue
     previous = Visit { pose, effort }
+    prove is_known(efforts, previous)
     if @after(previous, move, cost_of) == visit { visits.add(previous) }
   }
 }
 
 fn Trip.follow(self, visits: Set<Visit>, best: Effort, cost_of: pure fn(Cell) -> Cost?) -> Route {
-  proved require @shape.has(@from.cell)
+  proved require visits.has(@start())
+  proved require every visit: Visit {
+    if visits.has(visit) and visit.effort.moves < best.moves {
+      @shape.has(visit.pose.cell)
+        and any move: Move { @is_marked_move(cost_of, visits, visit, move) }
+    }
+  }
 
   spec all = @followed(cost_of, visits, @start(), best.moves)
   claim result.moves == all and result.total == best.total
@@ -265,7 +276,7 @@ fn Trip.follow(self, visits: Set<Visit>, best: Effort, cost_of: pure fn(Cell) ->
   var moves = List<Move>(), poses = List<Pose>(), visit = @start()
   for done in 0..best.moves {
     invariant moves + @followed(cost_of, visits, visit, best.moves - done) == all
-    invariant @shape.has(visit.pose.cell)
+    invariant visits.has(visit) and visit.effort.moves == done
     invariant @are_poses_after(cost_of, moves, poses) and visit.pose == (poses.last() else @from)
 
     (move, next) =
@@ -285,7 +296,7 @@ fn Trip.first_move(
   visits: Set<Visit>,
   cost_of: pure fn(Cell) -> Cost?,
 ) -> (Move, Visit)? {
-  proved require @shape.has(visit.pose.cell)
+  proved require @shape.has(visit.pose.cell) and visit.effort.moves < most_moves
 
   spec chosen = @chosen(cost_of, visits, visit)
   claim (result is not none) == @is_marked_move(cost_of, visits, visit, chosen)
