@@ -9,6 +9,9 @@ pub fn Surface.spread(
   cost_of: pure fn(T) -> Cost?,
   budget: Total = Int.max_value(),
 ) -> Spread {
+  spec question = Spreading { shape: @shape, starts, budget }
+  claim question.is_answer(cell => cost_of(try @get(cell)), result)
+
   @shape.spread(starts, cell => cost_of(try @get(cell)), budget)
 }
 

@@ -4,7 +4,7 @@ part stamps, overlays, searches
 
 import ./patch { Patch, Window, is_earlier, ranks_go_row_by_row }
 import ./pose { Cell, Pose }
-import ./shape { Cost, Goal, Place, Route, Shape, Spread, Total }
+import ./shape { Cost, Goal, Place, Route, Shape, Spread, Spreading, Total }
 
 pub type Surface<T: Owned> { pub readonly shape: Shape, faces: List<Patch<T>> }
   claim @faces.size == @shape.face_count()

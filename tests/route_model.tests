@@ -63,6 +63,7 @@ test "a route agrees with the model" (plan: Plan, seed: u32, picks: Picks, small
     from = poses[Int(pick) % poses.size]
     for budget in [Int(small), Int.max_value()] {
       found = shape.route(from, goal, cell => costs.at(cell), turn_cost, budget)
+      expect costs.route(from, goal, cost => cost, turn_cost, budget) == found
       expect (found is not none) == (best.get(from) is some(score) and score.0 <= budget)
       route = found else continue
       (total, count, places) = best[from]
