@@ -68,7 +68,6 @@ internal fn Waiting.size(self) -> Int { @in_order.size + @others.size }
 internal fn Waiting.push(edit self, visit: Visit, is_likely_last: Bool) {
   claim every other: Visit { @has(other) == (other == visit or (old self).has(other)) }
 
-  proof visits_have_an_order(@others.items() + [visit])
   if is_likely_last and not (@in_order.last() is some(last) and is_easier(visit, last)) {
     @in_order.push_back(visit)
   } else {
@@ -87,11 +86,7 @@ internal inline fn Waiting.pop(edit self) -> Visit? {
     every other: Visit { not before.has(other) }
   }
 
-  proof visits_have_an_order(@others.items())
-  proof heap_root_is_minimum(@others.items(), is_easier)
   first = @in_order.first() else return @others.pop(is_easier)
   if @others.peek() is some(other) and is_easier(other, first) { return @others.pop(is_easier) }
   @in_order.pop_front()
 }
-
-proof fn visits_have_an_order(visits: [Visit]) { claim is_strict_weak_order(visits, is_easier) }

@@ -30,7 +30,6 @@ internal spec fn Offers.has(self, offer: Offer) -> Bool { @heap.items().has(offe
 internal fn Offers.push(edit self, offer: Offer) {
   claim every other: Offer { @has(other) == (other == offer or (old self).has(other)) }
 
-  proof offers_have_an_order(@heap.items() + [offer])
   @heap.push(offer, is_taken_before)
 }
 
@@ -45,10 +44,5 @@ internal inline fn Offers.pop(edit self) -> Offer? {
     every other: Offer { not before.has(other) }
   }
 
-  proof offers_have_an_order(@heap.items())
   @heap.pop(is_taken_before)
-}
-
-proof fn offers_have_an_order(offers: [Offer]) {
-  claim is_strict_weak_order(offers, is_taken_before)
 }

@@ -175,9 +175,6 @@ proof fn arrival_is_easiest(
 
   if survey.efforts.get(visit.pose) is some(effort) {
     spec known = Visit { ..visit, effort }
-    prove is_known(survey.efforts, known)
-      and not trip.is_done(known.pose)
-      and effort.moves < most_moves
     if moves.size > 0 and trip.onward(cost_of, known, moves[0]) is some(next) {
       arrival_is_easiest(trip, cost_of, survey, next, moves[1..])
     }
@@ -226,21 +223,14 @@ proof fn best_routes_are_marked(
   claim visits.has(visit)
 
   if moves.size > 0 {
-    prove is_covered(survey.efforts, visit)
     if survey.efforts.get(visit.pose) is some(effort) {
       spec known = Visit { ..visit, effort }
-      prove is_known(survey.efforts, known) and effort.moves < most_moves
-      prove trip.onward(cost_of, known, moves[0]) is not none
       if trip.onward(cost_of, known, moves[0]) is some(next) {
         arrival_is_easiest(trip, cost_of, survey, next, moves[1..])
-        prove known == visit
         best_routes_are_marked(trip, cost_of, survey, best, visits, next, moves[1..])
-        prove trip.is_marked_move(cost_of, visits, visit, moves[0])
       }
     }
   }
-
-  prove trip.is_on_best(cost_of, survey.efforts, best, visits, visit)
 }
 
 proof fn start_is_marked(
@@ -262,8 +252,6 @@ proof fn start_is_marked(
       visits.has(trip.start())
     }
   } by {
-    prove trip.is_marked_move(cost_of, visits, previous, move)
-    prove trip.is_on_best(cost_of, efforts, best, visits, previous)
     start_is_marked(trip, cost_of, efforts, best, visits, previous)
   }
 }
@@ -284,11 +272,8 @@ proof fn following_is_best(
 
   if count > 0 {
     spec move = trip.chosen(cost_of, visits, visit)
-    prove trip.is_marked_move(cost_of, visits, visit, move)
     if trip.onward(cost_of, visit, move) is some(next) {
       following_is_best(trip, cost_of, efforts, best, visits, next, count - 1)
-      prove trip.followed(cost_of, visits, visit, count)[1..]
-        == trip.followed(cost_of, visits, next, count - 1)
     }
   }
 }
@@ -308,16 +293,9 @@ proof fn following_wins_ties(
   claim not is_preferred(moves, trip.followed(cost_of, visits, visit, moves.size))
 
   if moves.size > 0 {
-    prove is_known(survey.efforts, visit)
-    prove trip.onward(cost_of, visit, moves[0]) is not none
     if trip.onward(cost_of, visit, moves[0]) is some(next) {
       best_routes_are_marked(trip, cost_of, survey, best, visits, next, moves[1..])
       following_wins_ties(trip, cost_of, survey, best, visits, next, moves[1..])
-      prove trip.is_marked_move(cost_of, visits, visit, moves[0])
-      prove if trip.chosen(cost_of, visits, visit) == moves[0] {
-        trip.followed(cost_of, visits, visit, moves.size)[1..]
-          == trip.followed(cost_of, visits, next, moves.size - 1)
-      }
     }
   }
 }

@@ -53,7 +53,6 @@ pub fn Shape.route(
 
   best = end.effort
   visits = trip.best_visits(survey.efforts, best, cost_of)
-  prove trip.is_on_best(cost_of, survey.efforts, best, visits, end)
   proof start_is_marked(trip, cost_of, survey.efforts, best, visits, end)
   proof following_is_best(trip, cost_of, survey.efforts, best, visits, trip.start(), best.moves)
   route = trip.follow(visits, best, cost_of)
@@ -241,7 +240,6 @@ fn Trip.mark_previous(
   }
 
   for done, move in Move.all {
-    invariant (old visits).keys().is_prefix_of(visits.keys())
     invariant every previous: Visit {
       leads_here = any tried: Move {
         Int(tried) < done and @onward(cost_of, previous, tried) == visit

@@ -60,7 +60,6 @@ pub fn Shape.spread(
     invariant question.is_under_way(cost_of, reached, offers) and is_in_order(reached)
     decreases (Int.max_value() - reached.size, offers.size())
 
-    spec (was_reached, was_offered) = (reached, offers)
     offer = offers.pop() else return Spread { reached }
 
     // Going by the size lets an importer's release see that this loop ends, without our claims.
