@@ -189,6 +189,16 @@ These hold for every shape that can be built, at any size.
   `cut_out` reads every item back. It's refused exactly when an item is outside, is ambiguous or
   falls on an earlier one's cell. Then it names the first of those, and changes nothing.
   `stamp_lossy` paints all the others, and returns just those, row by row.
+- No path from a start is cheaper than a spread's total, and none as cheap is from an earlier start.
+  Every cell that a path reaches within the budget is reached. The way back leaves no wall, ends at
+  the start that was named, and adds up to the total, which is within the budget. Its ties go to
+  north, east, south, then west. `cells` lists each reached cell once, in order.
+- Replaying a shape's route by ordinary steps and turns goes through its poses, enters no wall, ends
+  at the goal and costs just its total, which is within the budget. No other route beats it, by
+  total, by number of moves or by the first move that differs. The answer is none only if there's no
+  route within the budget.
+- A shape's searches always end. Given starts and a goal on the shape, and valid costs, a spread
+  never panics, and a route only does for more poses than can be stored.
 - The ready-made shapes never panic, and nor do `add_face`, `glue`, `has`, `seam`, `get` and
   `each_cell`. Given a cell that's on the shape, nor do `walk`, `line`, `locate`, `set` and the
   stamps. `neighborhood`, `cut_out` and `filled` only do for more cells than can be stored.
@@ -197,7 +207,7 @@ These hold for every shape that can be built, at any size.
 - They cover your own value types too, but `stet prove` alone only tries a few. The proof for an
   unknown type is made by test/any_value_type.sh, which `stet test --scripts` runs. If a claim of
   yours relies on one of these, Stet may prove it again for your types.
-- What's proved of `filled_by` and `map` is for closures that only compute a value.
+- What's proved of `filled_by`, `map` and the searches is for closures that only compute a value.
 - Stet doesn't use these proofs for your program's `must` lines. `must not panic` refuses even a
   step, so put `claim never panics` on your own functions instead. `must terminate` refuses running
   through a whole `line`, so call its `next` in a loop that has a limit.
@@ -207,8 +217,10 @@ The claims are beside the functions in src/, and the laws about several calls ar
 proofs/.
 
 **Only tested:** a patch's `from_text` and `draw`, its `each` (other than as a stamp uses it), how
-often and in what order `filled_by` calls its closure, the wording of errors, and that a program
-which imports the package can be released (test/importers.sh).
+often and in what order `filled_by` calls its closure, that a surface's `route` is its shape's with
+the values' costs, that cutting faces and gluing them back changes no search, searches at their real
+sizes (test/large_searches.stet), the wording of errors, and that a program which imports the
+package can be released (test/importers.sh).
 
 **Checked at run time:** a size below 1, an inside-out window, or a cell, pose or face that isn't on
 the shape is the caller's mistake, and panics. So is a negative turn cost or budget, or a cost below
