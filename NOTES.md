@@ -1,7 +1,11 @@
 # Notes
 
 ## Open questions about the spec
-None.
+- What should a resize do if it would leave a seam between edges of different lengths? The ticket
+  "Resize a face" keeps the seams and the other faces' sizes, and rule 2 forbids such a seam, so it's
+  refused. That means that a seam between two faces never changes its length, and no face of a box
+  can get a new size. Allowing that would take a call that resizes several faces at once, or one
+  that undoes a glue.
 
 ## Rules that must always hold
 1. If I step across a seam and back, I'm where I was, and facing the way I was.
@@ -11,8 +15,9 @@ None.
 5. A neighborhood marks a place as ambiguous exactly when across-then-down disagrees with
    down-then-across.
 6. Every cell has a value of its own, and writing one changes no other.
-7. A glue or a stamp that's refused changes nothing.
-8. A face has the size that I asked for, and keeps it. A box has no open edge.
+7. A glue, a resize or a stamp that's refused changes nothing. A refused resize's reason is true.
+8. A face has just the size that I asked for, when I added it or last resized it. Nothing but a
+   resize of that face changes its size. A box has no open edge.
 9. A line has each single step once, and ends only where it falls off or closes.
 10. Each item of a stamp is painted or reported, and no other cell changes.
 11. I can release a program that calls any of the package's functions.
@@ -29,6 +34,10 @@ None.
 - A flipped joint is a half twist, which swaps a walker's left and right, whichever two sides meet.
   So a cube has no flipped joint.
 - An edge can't be glued to itself. That counts as gluing it twice.
+- A resize is refused only if the face doesn't exist, or if a seam's edges would then differ in
+  length. A seam between two of the face's own edges goes by the new size at both, so a tube can take
+  any size, and a cone any square one.
+- If several seams are in a resize's way, the reason names the first of north, east, south and west.
 - There are no diagonal lines. A heading is one of a face's four directions.
 - The two routes to a place in a neighborhood disagree if they reach one cell but face different
   ways, and also if only one of them falls off an open edge. If both fall off, the place is outside.
