@@ -20,6 +20,7 @@ pub type Edge = shape.Edge
 pub type Joint = shape.Joint
 pub type Seam = shape.Seam
 pub type GlueError = shape.GlueError
+pub type ResizeError = shape.ResizeError
 pub type BoxFace = shape.BoxFace
 pub type Line = shape.Line
 

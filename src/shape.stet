@@ -39,6 +39,21 @@ GlueError is Shown {
   }
 }
 
+pub type ResizeError =
+  | no_such_face(Int)
+  // An edge of the face and the edge that it's glued to, each with the length that it would have.
+  | different_lengths(Edge, Length, Edge, Length)
+
+ResizeError is Shown {
+  fn text(self) -> Text {
+    match self {
+      :no_such_face(face) => "there is no face {face}"
+      :different_lengths(a, first, b, second) =>
+        "{describe(a)} is glued to {describe(b)}, and their lengths would be {first} and {second}"
+    }
+  }
+}
+
 fn describe(edge: Edge) -> Text { "the {edge.side.name} edge of face {edge.face}" }
 
 // There's a place in seams for each Direction.
@@ -54,7 +69,7 @@ pub type Shape { faces: List<Face> }
       if face.seams[Int(side)] is some(seam) { is_paired(@faces, Edge(number, side), seam) }
     }
   }
-  claim every method { keeps_faces(old self, self) }
+  claim every method except [resize] { keeps_faces(old self, self) }
 
 // Each face is still there, with the size that it had.
 pub spec fn keeps_faces(before: Shape, after: Shape) -> Bool {
@@ -129,6 +144,26 @@ pub fn Shape.glue(edit self, a: Edge, b: Edge, joint: Joint = :plain) fails Glue
 
   @faces[a.face].seams[Int(a.side)] = Seam { other: b, joint }
   @faces[b.face].seams[Int(b.side)] = Seam { other: a, joint }
+}
+
+// Gives a face a new size, by moving its east and south edges. Its seams stay, so it's refused if
+// one of them would then join edges of different lengths.
+pub fn Shape.resize(edit self, face: Int, width: Length, height: Length) fails ResizeError {
+  if not @has_face(face) { fail :no_such_face(face) }
+
+  resized = Face { ..@faces[face], width, height }
+  for side in Direction.all {
+    Seam { other, .. } = resized.seams[Int(side)] else continue
+
+    // A face may be glued to itself, and then both of the seam's edges get new lengths.
+    beyond = if other.face == face { resized } else { @faces[other.face] }
+    (length, other_length) = (resized.length(side), beyond.length(other.side))
+    if length != other_length {
+      fail :different_lengths(Edge(face, side), length, other, other_length)
+    }
+  }
+
+  @faces[face] = resized
 }
 
 pub fn Shape.face_count(self) -> Size { @faces.size }

@@ -14,6 +14,8 @@ fn shapes(size: Int) -> List<Shape> {
   var own = Shape.new()
   face = own.add_face(size, size)
   own.glue(Edge(face, :north), Edge(face, :west), :flipped)
+  own.resize(face, size + 1, size) catch refusal { Console.print("{refusal}") }
+  own.resize(face, size + 1, size + 1)
 
   [
     own,

@@ -1,4 +1,4 @@
-import gluedgrids { BoxFace, Cell, Direction, Edge, Joint, Pose, Shape }
+import gluedgrids { BoxFace, Cell, Direction, Edge, Joint, Pose, Seam, Shape }
 
 pub fn all_poses(shape: Shape) -> List<Pose> {
   var poses = List<Pose>()
@@ -9,6 +9,17 @@ pub fn all_poses(shape: Shape) -> List<Pose> {
   })
 
   poses
+}
+
+pub data FaceLayout { width: Int, height: Int, seams: List<Seam?> }
+
+// All that there is to know about a shape, in a form that an importer can compare.
+pub fn layout(shape: Shape) -> List<FaceLayout> {
+  List.filled_by(shape.face_count(), face => FaceLayout {
+    width: shape.width(face),
+    height: shape.height(face),
+    seams: Direction.all.map(side => shape.seam(Edge(face, side))),
+  })
 }
 
 // With so few lengths, many pairs of edges can be glued.

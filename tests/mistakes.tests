@@ -3,9 +3,9 @@ import sim
 import tasks
 import ./helpers { at }
 
-fn panics(search: concurrent fn()) -> Bool {
+fn panics(call: concurrent fn()) -> Bool {
   sim.allow_panics(1)
-  tasks.isolated(() => search()) catch _ { return true }
+  tasks.isolated(() => call()) catch _ { return true }
   false
 }
 
@@ -31,4 +31,15 @@ test "a route panics at an end off the shape, a cost below 1, or a negative turn
   expect panics(() => route_with(cost: 0))
   expect panics(() => route_with(turn_cost: -1))
   expect panics(() => route_with(budget: -1))
+}
+
+fn resize_to(width: Int, height: Int) {
+  var sheet = Shape.sheet(2, 2)
+  sheet.resize(0, width, height) catch _ {}
+}
+
+test "a resize panics at a size below 1" {
+  expect not panics(() => resize_to(1, 1))
+  expect panics(() => resize_to(0, 1))
+  expect panics(() => resize_to(1, 0))
 }
