@@ -7,6 +7,7 @@ const most_items = 1 << 56  // No List can be longer.
 
 pub fn build_anything(
   edit shape: Shape,
+  face: Int,
   width: Length,
   height: Length,
   a: Edge,
@@ -16,6 +17,7 @@ pub fn build_anything(
   claim never panics
 
   shape.glue(a, b, joint) catch _ {}
+  shape.resize(face, width, height) catch _ {}
   _ = shape.add_face(width, height)
 }
 

@@ -149,6 +149,35 @@ pub fn Shape.glue(edit self, a: Edge, b: Edge, joint: Joint = :plain) fails Glue
 // Gives a face a new size, by moving its east and south edges. Its seams stay, so it's refused if
 // one of them would then join edges of different lengths.
 pub fn Shape.resize(edit self, face: Int, width: Length, height: Length) fails ResizeError {
+  spec before = old self
+
+  claim succeeds
+    == (before.has_face(face)
+      and every side: Direction { would_fit(before, face, width, height, side) })
+
+  claim if succeeds { @width(face) == width and @height(face) == height }
+  claim @face_count() == before.face_count()
+  claim every other in 0..before.face_count() {
+    other == face or has_size(self, other, before.width(other), before.height(other))
+  }
+
+  claim every edge: Edge { @seam(edge) == before.seam(edge) }
+  claim if fails { identical(self, before) }
+  claim if has_size(before, face, width, height) { succeeds and identical(self, before) }
+
+  // The reason that a refusal gives is true, and names the first seam that's in the way.
+  claim if fails :no_such_face(missing) { missing == face and not @has_face(face) }
+  claim if fails :different_lengths(a, first, b, second) {
+    a.face == face
+      and @seam(a)?.other == b
+      and first != second
+      and first == resized_length(self, face, width, height, a)
+      and second == resized_length(self, face, width, height, b)
+      and every side: Direction {
+        Int(side) >= Int(a.side) or would_fit(self, face, width, height, side)
+      }
+  }
+
   if not @has_face(face) { fail :no_such_face(face) }
 
   resized = Face { ..@faces[face], width, height }
@@ -164,6 +193,25 @@ pub fn Shape.resize(edit self, face: Int, width: Length, height: Length) fails R
   }
 
   @faces[face] = resized
+}
+
+// If the face had that size, its edge on that side would be open, or as long as its partner.
+spec fn would_fit(shape: Shape, face: Int, width: Int, height: Int, side: Direction) -> Bool {
+  edge = Edge(face, side)
+  seam = shape.seam(edge) else return true
+  resized_length(shape, face, width, height, edge)
+    == resized_length(shape, face, width, height, seam.other)
+}
+
+// How long any edge of the shape would be, if the face had that size.
+spec fn resized_length(shape: Shape, face: Int, width: Int, height: Int, edge: Edge) -> Int {
+  require shape.has_face(edge.face)
+
+  if edge.face != face { return shape.length(edge) }
+  match edge.side {
+    :north | :south => width
+    :east | :west => height
+  }
 }
 
 pub fn Shape.face_count(self) -> Size { @faces.size }
