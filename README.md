@@ -66,6 +66,7 @@ fn main() {
 | On a `Shape` | What it does |
 |-|-|
 | `glue(a, b, joint)` | Joins two open edges of one length, or fails with a `GlueError`. |
+| `resize(face, width, height)` | Gives a face a new size and keeps its seams, or fails with a `ResizeError`. |
 | `step(pose)`, `step_back(pose)` | Moves one cell. Returns none at an open edge. |
 | `walk(pose, steps)` | Moves any number of cells, backward if it's negative. |
 | `line(pose)` | Yields each pose ahead, until the line closes or reaches an open edge. |
@@ -91,6 +92,35 @@ right hand and y is behind it.
 A step takes constant time. A walk, and each place in a neighborhood or a stamp, takes time for each
 seam on the way, but goes around a loop at most twice. So a view across hundreds of faces is slow:
 4,096 cells square takes about 0.5 s on one face, and 20 s on faces of 16 by 16.
+
+## Resizing a face
+A face grows or shrinks at the east and the south, in constant time. Its seams stay, so a resize is
+refused if one would then join edges of different lengths. A tube can take any size, but a cube's
+face can't change at all. A `ResizeError` prints as a reason that you can show, and is one of:
+- `:no_such_face(face)`
+- `:different_lengths(edge, length, other, other_length)`, with an edge of the face, the edge that
+  it's glued to, and the lengths that they would have.
+
+A surface keeps the shape that it was made with. So resize a copy, and make a new surface from that:
+```stet
+import local/gluedgrids { Cell, Shape, Surface }
+
+fn main() {
+  room = Surface<Char>.filled(Shape.sheet(3, 2), '#')
+
+  var shape = copy room.shape
+  shape.resize(0, 5, 4) catch reason {
+    Console.print("Can't resize the room: {reason}")
+    return
+  }
+
+  // `get` is none for a cell that the old surface doesn't have.
+  larger = Surface<Char>.filled_by(shape, cell => room.get(cell) else '.')
+  Console.print("{larger.at(Cell { face: 0, x: 2, y: 1 })}")  // #
+  Console.print("{larger.at(Cell { face: 0, x: 4, y: 3 })}")  // .
+}
+```
+A cell or a pose that you kept may be gone after a face shrinks, so test it with `has`.
 
 ## Distances and routes
 Both searches take a closure that gives the `Cost` of stepping into a cell, which is 1 or more, or
@@ -168,7 +198,11 @@ So give a budget on a huge shape.
 These hold for every shape that can be built, at any size.
 - Edges of different lengths are never glued, and no edge is glued twice. Any two open edges of one
   length can be glued. A glue that's refused changes nothing, and the reason that it gives is true.
-- A face keeps its number and its size, whatever is added or glued later.
+- A face keeps its number, and only a resize of that face changes its size.
+- A resize that succeeds gives the face just the size that was asked for, and changes no seam. It's
+  refused exactly when there's no such face, or a seam would join edges of different lengths. Then
+  it changes nothing, and the reason that it gives is true. Asking for the size that a face has
+  succeeds, and changes nothing. A resize's work has a fixed limit, whatever the shape.
 - The ready-made shapes have the sizes that were asked for. Those of one face wrap around at just
   the edges that they should. A box or a cube has no open edge and no flipped joint, and each step
   on it is what an ant would do on a solid one.
@@ -199,8 +233,8 @@ These hold for every shape that can be built, at any size.
   route within the budget.
 - A shape's searches always end. Given starts and a goal on the shape, and valid costs, a spread
   never panics, and a route only does for more poses than can be stored.
-- The ready-made shapes never panic, and nor do `add_face`, `glue`, `has`, `seam`, `get` and
-  `each_cell`. Given a cell that's on the shape, nor do `walk`, `line`, `locate`, `set` and the
+- The ready-made shapes never panic, and nor do `add_face`, `glue`, `resize`, `has`, `seam`, `get`
+  and `each_cell`. Given a cell that's on the shape, nor do `walk`, `line`, `locate`, `set` and the
   stamps. `neighborhood`, `cut_out` and `filled` only do for more cells than can be stored.
 
 **Where the proofs stop:**
@@ -211,7 +245,8 @@ These hold for every shape that can be built, at any size.
 - Stet doesn't use these proofs for your program's `must` lines. `must not panic` refuses even a
   step, so put `claim never panics` on your own functions instead. `must terminate` refuses running
   through a whole `line`, so call its `next` in a loop that has a limit.
-- Nothing is proved about how long a call takes, or about running out of memory.
+- Nothing is proved about running out of memory, or about how long a call takes. The limit on a
+  resize's work is in Stet's count of steps, and test/large_resizes.stet runs it at a real size.
 
 The claims are beside the functions in src/, and the laws about several calls are in proved.stet and
 proofs/.
@@ -224,5 +259,6 @@ package can be released (test/importers.sh).
 
 **Checked at run time:** a size below 1, an inside-out window, or a cell, pose or face that isn't on
 the shape is the caller's mistake, and panics. So is a negative turn cost or budget, or a cost below
-1 on a cell that a search asks about. `get`, `has`, `seam` and `glue` accept any cell or edge, so
-test outside input with `has`. A surface, patch or search that's too large for memory also panics.
+1 on a cell that a search asks about. `get`, `has`, `seam`, `glue` and `resize` accept any cell, edge
+or face, so test outside input with `has`. A surface, patch or search that's too large for memory
+also panics.
