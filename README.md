@@ -202,7 +202,7 @@ These hold for every shape that can be built, at any size.
 - A resize that succeeds gives the face just the size that was asked for, and changes no seam. It's
   refused exactly when there's no such face, or a seam would join edges of different lengths. Then
   it changes nothing, and the reason that it gives is true. Asking for the size that a face has
-  succeeds, and changes nothing. A resize's work has a fixed limit, whatever the shape.
+  succeeds, and changes nothing.
 - The ready-made shapes have the sizes that were asked for. Those of one face wrap around at just
   the edges that they should. A box or a cube has no open edge and no flipped joint, and each step
   on it is what an ant would do on a solid one.
@@ -245,8 +245,7 @@ These hold for every shape that can be built, at any size.
 - Stet doesn't use these proofs for your program's `must` lines. `must not panic` refuses even a
   step, so put `claim never panics` on your own functions instead. `must terminate` refuses running
   through a whole `line`, so call its `next` in a loop that has a limit.
-- Nothing is proved about running out of memory, or about how long a call takes. The limit on a
-  resize's work is in Stet's count of steps, and test/large_resizes.stet runs it at a real size.
+- Nothing is proved about how long a call takes, or about running out of memory.
 
 The claims are beside the functions in src/, and the laws about several calls are in proved.stet and
 proofs/.
@@ -254,8 +253,9 @@ proofs/.
 **Only tested:** a patch's `from_text` and `draw`, its `each` (other than as a stamp uses it), how
 often and in what order `filled_by` calls its closure, that a surface's `route` is its shape's with
 the values' costs, that cutting faces and gluing them back changes no search, searches at their real
-sizes (test/large_searches.stet), the wording of errors, and that a program which imports the
-package can be released (test/importers.sh).
+sizes (test/large_searches.stet), that a resize stays fast on a huge shape
+(test/large_resizes.stet), the wording of errors, and that a program which imports the package can
+be released (test/importers.sh).
 
 **Checked at run time:** a size below 1, an inside-out window, or a cell, pose or face that isn't on
 the shape is the caller's mistake, and panics. So is a negative turn cost or budget, or a cost below

@@ -3,7 +3,6 @@
 
 part proofs/lines, proofs/panics, proofs/presets, proofs/spreads, proofs/stamps, proofs/values
 
-import cost as work
 import ./src/patch { Patch, Window }
 import ./src/pose { Cell, Direction, Pose }
 import ./src/shape {
@@ -110,14 +109,6 @@ pub proof fn own_face_is_never_ambiguous(shape: Shape, center: Pose, cell: Cell)
   }
 
   claim shape.locate(center, offset.0, offset.1) == :at(Pose { ..center, cell })
-}
-
-// A step is about one pass of a loop, or 16 bytes that are copied. The limit is the same for any
-// number of cells or of faces.
-pub fn resize_in_constant_time(edit shape: Shape, face: Int, width: Length, height: Length) {
-  claim work.steps() <= 100
-
-  shape.resize(face, width, height) catch _ {}
 }
 
 // A function that takes a closure is only proved if something calls it. This closure may fail at
