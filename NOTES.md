@@ -2,9 +2,9 @@
 
 ## Open questions about the spec
 - What should a resize do if it would leave a seam between edges of different lengths? The ticket
-  "Resize a face" keeps the seams and the other faces' sizes, and rule 2 forbids such a seam, so it's
-  refused. That means that a seam between two faces never changes its length, and no face of a box
-  can get a new size. Allowing that would take a call that resizes several faces at once, or one
+  "Resize a face" keeps the seams and the other faces' sizes, and rule 2 forbids such a seam, so
+  it's refused. That means that a seam between two faces never changes its length, and no face of a
+  box can get a new size. Allowing that would take a call that resizes several faces at once, or one
   that undoes a glue.
 
 ## Rules that must always hold
@@ -35,8 +35,8 @@
   So a cube has no flipped joint.
 - An edge can't be glued to itself. That counts as gluing it twice.
 - A resize is refused only if the face doesn't exist, or if a seam's edges would then differ in
-  length. A seam between two of the face's own edges goes by the new size at both, so a tube can take
-  any size, and a cone any square one.
+  length. A seam between two of the face's own edges goes by the new size at both, so a tube can
+  take any size, and a cone any square one.
 - If several seams are in a resize's way, the reason names the first of north, east, south and west.
 - There are no diagonal lines. A heading is one of a face's four directions.
 - The two routes to a place in a neighborhood disagree if they reach one cell but face different

@@ -259,6 +259,6 @@ be released (test/importers.sh).
 
 **Checked at run time:** a size below 1, an inside-out window, or a cell, pose or face that isn't on
 the shape is the caller's mistake, and panics. So is a negative turn cost or budget, or a cost below
-1 on a cell that a search asks about. `get`, `has`, `seam`, `glue` and `resize` accept any cell, edge
-or face, so test outside input with `has`. A surface, patch or search that's too large for memory
-also panics.
+1 on a cell that a search asks about. `get`, `has`, `seam`, `glue` and `resize` accept any cell,
+edge or face, so test outside input with `has`. A surface, patch or search that's too large for
+memory also panics.
