@@ -1,0 +1,44 @@
+# Reviews
+
+## 2027-01-09, after "Resize a face"
+I found no wrong answer, lost value or unexpected panic, and one small bug in a route's time.
+
+### What I tried
+All of it was from a released program that imports the package.
+- 4,000 random shapes, made by adds, glues and resizes, against a model written in another language.
+  It agreed on every refusal's wording, on 784,000 located places, and on 16,000 each of walks,
+  lines, stamps, spreads and routes. They had many ties, walls, repeated starts, and costs and step
+  counts at the limits of Int.
+- Times, changing one argument at a time: turn costs, a cube of 512, 1.5 million faces, 2 million
+  starts, starts a power of two apart, values of 200 KB, and faces as large as the largest Int.
+- `from_text` with CR LF, a byte order mark, emoji, combining marks, blank rows and no text.
+- Surfaces of text, of optionals and of surfaces, a shape with no faces, README.md's way to resize
+  with optional values, and ways to replace a surface's shape, which the compiler refuses.
+
+### Bugs
+1. **A route to a wall searches the whole shape if the walker stands on that wall, and the goal has
+   the other handedness.** A game may well count a unit's own cell as a wall, and `Pose.new` makes
+   an unmirrored goal even for a walker that has been mirrored.
+   ```stet
+   walker = Pose { ..Pose(0, 5, 5, :east), is_mirrored: true }
+   goal = Pose(0, 5, 5, :north)
+   Shape.twisted_band(n, n).route(walker, :pose(goal), c => if c == goal.cell { none } else { 1 })
+   ```
+   - Right: none, at once. A wall can't be entered again, and turning doesn't mirror a walker.
+     README.md says that a search tries all within its budget "unless the goal is a wall". With the
+     goal and the wall at (6, 5), it does answer at once, even for n = 1,000,000,000.
+   - Seen: none, but after 1 s and 220 MB for n = 1,000, and 12 s and 2 GB for n = 3,000. For
+     n = 1,000,000,000 it hadn't answered when I stopped it at 20 s.
+
+### For the owner to decide
+- **Two rooms that share a seam can never change its length.** With faces of 5 by 3 and 4 by 3 glued
+  east to west, making either 4 high is refused, so the editor still has to build the shape again.
+  This is the open question in NOTES.md.
+- **Without a budget, a goal that's hard or impossible to reach can hold up a game.** On a cube of
+  1,024, a goal 4 cells away that's ringed by walls takes 4 s and 690 MB to refuse. On a huge cube,
+  one step into a cell that costs 1,000 takes 1 s and 200 MB, and turning around on the spot with
+  turns at 100,000 hadn't ended after 40 s. The rules allow all three.
+- **An importer can't prove that its own call of `route` never panics.** README.md advised
+  `claim never panics`. That worked around steps, walks, stamps, small views and spreads. Around a
+  route the release fails on four of the package's panics, and `except` can't list them all, since
+  some are in private functions. README.md now says so.
