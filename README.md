@@ -196,66 +196,85 @@ So give a budget on a huge shape.
 
 ## What's proved
 These hold for every shape that can be built, at any size.
+
+**Shapes**
 - Edges of different lengths are never glued, and no edge is glued twice. Any two open edges of one
-  length can be glued. A glue that's refused changes nothing, and the reason that it gives is true.
+  length can be glued.
 - A face keeps its number, and only a resize of that face changes its size.
 - A resize that succeeds gives the face just the size that was asked for, and changes no seam. It's
-  refused exactly when there's no such face, or a seam would join edges of different lengths. Then
-  it changes nothing, and the reason that it gives is true. Asking for the size that a face has
-  succeeds, and changes nothing.
+  refused exactly when there's no such face, or a seam would join edges of different lengths. Asking
+  for the size that a face has succeeds, and changes nothing.
+- A glue or a resize that's refused changes nothing, and the reason that it gives is true.
 - The ready-made shapes have the sizes that were asked for. Those of one face wrap around at just
   the edges that they should. A box or a cube has no open edge and no flipped joint, and each step
   on it is what an ant would do on a solid one.
 - `each_cell` comes to every cell once, a face at a time and then row by row, and stops at the first
   visit that fails.
+
+**Steps and neighborhoods**
 - Stepping and then stepping back restores the position, the heading and the handedness.
 - Only an open edge stops a step, and only a flipped joint mirrors the walker. Two walkers who are
   side by side on a face are still side by side, the same way round, after a step.
 - A walk ends where that many single steps do.
 - A line yields its start and then each single step, and no pose twice. It always ends, and only at
   an open edge or just before it would repeat its start.
-- A neighborhood marks a place as ambiguous exactly when the two routes, taken a step at a time,
-  disagree. An offset that stays on the walker's face is never ambiguous.
+- A neighborhood marks a place as ambiguous exactly when going across and then down disagrees with
+  going down and then across. An offset that stays on the walker's face is never ambiguous.
+
+**Values and stamps**
 - A surface has a value for just its shape's cells, and a patch for just its window's places.
   `filled`, `filled_by` and `map` put each value in its place. Writing one by `set`, or through `at`
   or `get`, changes no other. `cut_out` has the value of each cell that it locates.
 - A stamp paints each item on the cell that `locate` finds for it, and changes no other cell, so
   `cut_out` reads every item back. It's refused exactly when an item is outside, is ambiguous or
   falls on an earlier one's cell. Then it names the first of those, and changes nothing.
-  `stamp_lossy` paints all the others, and returns just those, row by row.
-- No path from a start is cheaper than a spread's total, and none as cheap is from an earlier start.
-  Every cell that a path reaches within the budget is reached. The way back leaves no wall, ends at
-  the start that was named, and adds up to the total, which is within the budget. Its ties go to
-  north, east, south, then west. `cells` lists each reached cell once, in order.
-- Replaying a shape's route by ordinary steps and turns goes through its poses, enters no wall, ends
-  at the goal and costs just its total, which is within the budget. No other route beats it, by
-  total, by number of moves or by the first move that differs. The answer is none only if there's no
-  route within the budget.
-- A shape's searches always end. Given starts and a goal on the shape, and valid costs, a spread
-  never panics, and a route only does for more poses than can be stored.
+  `stamp_lossy` paints all the others, and returns just the misfits, row by row.
+
+**Searches**
+- A spread reaches just the cells that are within the budget. Each has the least total from any
+  start, and a tie goes to the earlier start. `cells` lists each of them once, in order.
+- Following a spread's way back ends at the start that it named, and the costs add up to the total.
+  Only that start may be a wall. Ties for the way back go to north, east, south, then west.
+- Replaying a route by ordinary steps and turns goes through its poses, enters no wall, ends at the
+  goal and costs just its total, which is within the budget. No other route beats it, by total, by
+  number of moves or by the first move that differs. The answer is none only if there's no route
+  within the budget.
+- A search always ends.
+
+**Panics**
 - The ready-made shapes never panic, and nor do `add_face`, `glue`, `resize`, `has`, `seam`, `get`
-  and `each_cell`. Given a cell that's on the shape, nor do `walk`, `line`, `locate`, `set` and the
-  stamps. `neighborhood`, `cut_out` and `filled` only do for more cells than can be stored.
+  and `each_cell`. Given cells that are on the shape, nor do `walk`, `line`, `locate`, `set` and
+  the stamps.
+- `neighborhood`, `cut_out` and `filled` don't either, up to 2^56 cells in a window or a face.
+- Given valid costs, and starts and a goal on the shape, `spread` never panics. `route` can then
+  only panic by saying that it has too many poses to store. That it doesn't say so too early is only
+  tested.
 
 **Where the proofs stop:**
-- They cover your own value types too, but `stet prove` alone only tries a few. The proof for an
-  unknown type is made by test/any_value_type.sh, which `stet test --scripts` runs. If a claim of
-  yours relies on one of these, Stet may prove it again for your types.
-- What's proved of `filled_by`, `map` and the searches is for closures that only compute a value.
-- Stet doesn't use these proofs for your program's `must` lines. `must not panic` refuses even a
-  step, so put `claim never panics` on your own functions instead. `must terminate` refuses running
-  through a whole `line`, so call its `next` in a loop that has a limit.
+- The rules for searches are proved for a `Shape`'s. Of a `Surface`'s, it's only proved that a
+  spread's answer is right.
+- The rules for `filled_by`, `map` and the searches are for closures that only compute a value.
 - Nothing is proved about how long a call takes, or about running out of memory.
+- The proofs cover your own value types too. That part is proved by test/any_value_type.sh, which
+  `stet test --scripts` runs, since `stet prove` alone only tries a few types. If a claim of yours
+  relies on one of these rules, Stet may prove it again for your types.
+- Stet doesn't use these proofs for your program's `must` lines. `must not panic` refuses even a
+  step, so put `claim never panics` on your own functions instead, except those that call `route`,
+  where Stet can't prove it. `must terminate` refuses running through a whole `line`, so call its
+  `next` in a loop that has a limit.
 
 The claims are beside the functions in src/, and the laws about several calls are in proved.stet and
 proofs/.
 
-**Only tested:** a patch's `from_text` and `draw`, its `each` (other than as a stamp uses it), how
-often and in what order `filled_by` calls its closure, that a surface's `route` is its shape's with
-the values' costs, that cutting faces and gluing them back changes no search, searches at their real
-sizes (test/large_searches.stet), that a resize stays fast on a huge shape
-(test/large_resizes.stet), the wording of errors, and that a program which imports the package can
-be released (test/importers.sh).
+**Only tested:**
+- A patch's `from_text` and `draw`, and its `each`, other than as a stamp uses it.
+- How often and in what order `filled_by` calls its closure.
+- That a surface's searches end without a panic, and that its `route` matches its shape's.
+- That cutting faces and gluing them back changes no search.
+- Searches at their real sizes (test/large_searches.stet), and that a resize stays fast on a huge
+  shape (test/large_resizes.stet).
+- The wording of errors.
+- That a program which imports the package can be released (test/importers.sh).
 
 **Checked at run time:** a size below 1, an inside-out window, or a cell, pose or face that isn't on
 the shape is the caller's mistake, and panics. So is a negative turn cost or budget, or a cost below
