@@ -42,3 +42,41 @@ All of it was from a released program that imports the package.
   `claim never panics`. That worked around steps, walks, stamps, small views and spreads. Around a
   route the release fails on four of the package's panics, and `except` can't list them all, since
   some are in private functions. README.md now says so.
+
+## 2027-01-09, a second review of the same code
+I found no new bug. The code hasn't changed, so the bug and the questions above still stand.
+
+### What I tried
+All of it was from programs that import the package.
+- JavaScript and Wasm builds against a native release, on 2,000 random shapes, many with sizes,
+  offsets and costs past 2^53. All three printed the same refusals, walks, places, lines, stamps and
+  searches.
+- 27 kinds of caller's mistake in a release, such as a cost of 0 among a surface's own values, or a
+  window that's edited until it's inside out. Each panicked. So did grids of 10^12 cells and more.
+- A game's loop, with a write between each step, line, view, stamp or search. It took about as long
+  on 200,000 faces, or on faces of 1,000 by 1,000, as on four small ones.
+- Routes through a maze of 1,000 by 1,000, over open ground where very many tie, and of 4 million
+  moves. A stamp of 4 million items, and `from_text` with 16 million. None took over 4 s.
+- Views where one to eight corners meet, on a thin box and on an L of rooms, and a view and a stamp
+  whose window is at the limits of Int.
+- Changes during use. A kept spread, a copy of a shape and a frozen surface stay as they were, and
+  the compiler refuses a resize during a line. A shape, a surface and a spread work as constants.
+- A task's limits on memory and CPU time, which stop a huge search. I didn't let a search with no
+  such limit fill the machine, so I haven't seen it panic as README.md says.
+- README.md's five examples print what it shows. Its advice to `claim never panics` works around 13
+  kinds of call, among them `resize`, `from_text`, `draw` and a surface's `spread`.
+
+### For the owner to decide
+- **A cost of 0 on a start is only caught sometimes.** A game may well give a town the cost 0. Take
+  a sheet of 5 by 5 with 0 at (0, 0) and 1 elsewhere, and start there, facing east. A spread reaches
+  all 25 cells, and a route to (1, 0) costs 1, but a route to (2, 0) panics. It's the caller's
+  mistake, and NOTES.md allows this, but it could get past that game's tests.
+
+You've already settled the next three as built, so these are just what they look like in use.
+- **A flat floor can have ambiguous cells.** Glue rooms of 3 by 3 east and south of a third, to make
+  an L. From the east room's (0, 2), facing north, the whole south room is ambiguous, and a stamp
+  that reaches it is refused. The same stamp fits on the same cells from the middle room.
+- **An unmarked place can be the walker's own cell, close by.** On `Shape.box(8, 8, 1)`, from the
+  front's (0, 0), facing north, that's so at (-2, -2), just behind the ambiguous places.
+- **A view across many faces is slow.** One of 1,025 by 1,025 takes 6 s on faces of one cell each,
+  and 0.01 s on one face.
