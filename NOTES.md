@@ -1,11 +1,7 @@
 # Notes
 
 ## Open questions about the spec
-- What should a resize do if it would leave a seam between edges of different lengths? The ticket
-  "Resize a face" keeps the seams and the other faces' sizes, and rule 2 forbids such a seam, so
-  it's refused. That means that a seam between two faces never changes its length, and no face of a
-  box can get a new size. Allowing that would take a call that resizes several faces at once, or one
-  that undoes a glue.
+None.
 
 ## Rules that must always hold
 1. If I step across a seam and back, I'm where I was, and facing the way I was.
@@ -36,7 +32,7 @@
 - An edge can't be glued to itself. That counts as gluing it twice.
 - A resize is refused only if the face doesn't exist, or if a seam's edges would then differ in
   length. A seam between two of the face's own edges goes by the new size at both, so a tube can
-  take any size, and a cone any square one.
+  take any size, and a cone any square one. A seam between two faces never changes its length.
 - If several seams are in a resize's way, the reason names the first of north, east, south and west.
 - There are no diagonal lines. A heading is one of a face's four directions.
 - The two routes to a place in a neighborhood disagree if they reach one cell but face different
@@ -45,6 +41,8 @@
   a cone made of one or two corners, such as a pillow's, where the cell diagonally past the tip is
   the walker's own. And on a cube, patches of cells show up again within the ambiguous quarter, a
   whole face past the corner.
+- A flat floor can have ambiguous places, as an L of three rooms does. On a thin box, an unmarked
+  place just behind the ambiguous ones can be the walker's own cell.
 - A view across hundreds of faces doesn't have to be fast.
 - A stamp that doesn't fit is refused whole. A separate call paints the parts that fit, and returns
   the rest.
