@@ -1,4 +1,4 @@
-import gluedgrids { BoxFace, Cell, Cost, Pose, Route, Shape }
+import gluedgrids { BoxFace, Cell, Cost, Goal, Pose, Route, Shape }
 import ./helpers { at, on_box }
 
 // Such as "RFF at 2".
@@ -74,4 +74,18 @@ test "on a huge cube, a near goal, a small budget or a wall for a goal answers a
   expect told(cube.route(from, :cell(on_box(:right, 1, 0)), _ => 1)) == "RFF at 2"
   expect cube.route(from, :cell(far), _ => 1, budget: 9) is none
   expect cube.route(from, :cell(far), cell => if cell == far { none } else { 1 }) is none
+}
+
+// Every cell but the walls costs 1.
+fn told_among(walls: [Cell], shape: Shape, from: Pose, goal: Goal) -> Text {
+  told(shape.route(from, goal, cell => if walls.has(cell) { none } else { 1 }))
+}
+
+test "a walker that stands on a wall can turn there, but can't come back mirrored" {
+  band = Shape.twisted_band(1_000_000_000, 1_000_000_000)
+  (from, north) = (Pose { ..Pose(0, 5, 5, :east), is_mirrored: true }, Pose(0, 5, 5, :north))
+  walls = [at(5, 5)]
+  expect told_among(walls, band, from, :pose(north)) == "no route"
+  expect told_among(walls, band, from, :pose(Pose { ..north, is_mirrored: true })) == "R at 0"
+  expect told_among(walls, band, from, :cell(at(5, 5))) == " at 0"
 }
