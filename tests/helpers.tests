@@ -1,4 +1,4 @@
-import gluedgrids { BoxFace, Cell, Direction, Edge, Joint, Pose, Seam, Shape }
+import gluedgrids { BoxFace, Cell, Direction, Edge, Joint, Length, Pose, Seam, Shape }
 
 pub fn all_poses(shape: Shape) -> List<Pose> {
   var poses = List<Pose>()
@@ -31,7 +31,7 @@ pub data Plan { sizes: [(SmallLength, SmallLength); 3], partners: [(u8, Joint)?;
 pub type Scale = Int where 1 <= it <= 100
 
 // Each length is multiplied by `scale`.
-pub fn Plan.shape(self, scale: Scale = 1) -> Shape {
+pub fn Plan.shape(self, scale: Length = 1) -> Shape {
   var shape = Shape.new(), edges = List<Edge>()
   for (width, height) in @sizes {
     face = shape.add_face(width * scale, height * scale)
