@@ -147,7 +147,7 @@ spec fn Trip.chosen(self, cost_of: fn(Cell) -> Cost?, visits: Set<Visit>, visit:
 }
 
 proof fn walls_are_out_of_reach(trip: Trip, cost_of: fn(Cell) -> Cost?, pose: Pose, moves: [Move]) {
-  require pose.cell != trip.goal.on_cell() and cost_of(trip.goal.on_cell()) is none
+  require not trip.goal.needs_no_step(pose) and cost_of(trip.goal.on_cell()) is none
 
   claim trip.price(cost_of, pose, moves) is none
 

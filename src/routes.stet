@@ -33,7 +33,7 @@ pub fn Shape.route(
   claim every moves: [Move] { not question.is_beaten_by(cost_of, result, moves) }
 
   // A search would have to try every cell in reach to find this out.
-  if goal.on_cell() != from.cell and cost_of(goal.on_cell()) is none {
+  if not goal.needs_no_step(from) and cost_of(goal.on_cell()) is none {
     prove every moves: [Move] { question.price(cost_of, from, moves) is none } by {
       walls_are_out_of_reach(question, cost_of, from, moves)
     }
@@ -78,6 +78,14 @@ fn Goal.has(self, pose: Pose) -> Bool {
   match self {
     :cell(cell) => pose.cell == cell
     :pose(exact) => pose == exact
+  }
+}
+
+// Whether a walker can get to this goal just by turning, which never mirrors it.
+fn Goal.needs_no_step(self, from: Pose) -> Bool {
+  match self {
+    :cell(cell) => from.cell == cell
+    :pose(exact) => from.cell == exact.cell and from.is_mirrored == exact.is_mirrored
   }
 }
 
