@@ -89,3 +89,50 @@ test "a walker that stands on a wall can turn there, but can't come back mirrore
   expect told_among(walls, band, from, :pose(Pose { ..north, is_mirrored: true })) == "R at 0"
   expect told_among(walls, band, from, :cell(at(5, 5))) == " at 0"
 }
+
+test "an island has no route to it, except from one of its walls or through a gap" {
+  (cube, goal) = (Shape.cube(1_000_000_000), Goal.cell(on_box(:front, 9, 5)))
+  front = BoxFace.front.number
+  walls = [(8, 5), (9, 4), (9, 6), (10, 5)].map(((x, y)) => on_box(:front, x, y))
+  expect told_among(walls, cube, Pose(front, 5, 5, :east), goal) == "no route"
+  expect told_among(walls, cube, Pose(front, 8, 5, :east), goal) == "F at 1"
+  expect told_among(walls[..3], cube, Pose(front, 5, 5, :east), goal) == "FFRFFLFFFLFFLF at 10"
+}
+
+test "an island can lie across seams" {
+  n = 1_000_000_000
+  (cube, from, corner) = (Shape.cube(n), Pose(BoxFace.front.number, 2, 0), on_box(:front, 0, 0))
+  walls = [
+    on_box(:front, 1, 0),
+    on_box(:front, 0, 1),
+    on_box(:left, n - 2, 0),
+    on_box(:left, n - 1, 1),
+    on_box(:top, 0, n - 2),
+    on_box(:top, 1, n - 1),
+  ]
+
+  expect told_among(walls, cube, from, :cell(corner)) == "no route"
+
+  found = cube.route(from, :cell(corner), cell => if walls[..2].has(cell) { none } else { 1 })
+  expect told(found) == "FLFFLF at 4"
+  expect found?.poses.last() == Pose { cell: corner, heading: :south }
+}
+
+// The wall shuts in 10,000 cells.
+fn walled_square(cell: Cell) -> Cost? {
+  is_in_square = cell.face == BoxFace.front.number and 100 <= cell.x <= 201 and 100 <= cell.y <= 201
+  if is_in_square and (cell.x is 100 | 201 or cell.y is 100 | 201) { none } else { 1 }
+}
+
+test "there's no route into a walled square, or out of it" {
+  cube = Shape.cube(1_000_000_000)
+  (outside, inside) = (on_box(:front, 5, 5), on_box(:front, 150, 150))
+  expect cube.route(Pose { cell: outside, heading: :east }, :cell(inside), walled_square) is none
+  expect cube.route(Pose { cell: inside, heading: :east }, :cell(outside), walled_square) is none
+}
+
+test "a small budget answers at once, however much is open around the goal" {
+  (cube, from) = (Shape.cube(1_000_000_000), Pose(BoxFace.front.number, 5, 5, :east))
+  far = on_box(:back, 500_000_000, 500_000_000)
+  expect cube.route(from, :cell(far), _ => 1, budget: 10) is none
+}
