@@ -1,7 +1,7 @@
 // A route to a goal that's shut off doesn't search the world around it. The shapes here are huge,
 // and everything happens at their faces' corners, among the seams and the open edges.
 
-import gluedgrids { Cell, Cost, Goal, Pose, Shape }
+import gluedgrids { Cell, Cost, Direction, Goal, Pose, Shape }
 import ./helpers { Plan }
 
 const huge = 1_000_000_000
@@ -31,4 +31,47 @@ test "a route to a wall is answered nearby, wherever the walker is" (plan: Plan,
 
   turns = [from, from.turned_right(), from.turned_around(), from.turned_left()]
   expect (found is not none) == turns.any(pose => goal == :pose(pose) or goal == :cell(pose.cell))
+}
+
+// The walls are the cells just outside the land.
+data Island { land: List<Cell>, walls: List<Cell> }
+
+type Trail = List<Direction> where it.size <= 6
+
+// The land is what a trail from that cell covers.
+fn island_from(shape: Shape, first: Cell, trail: Trail) -> Island {
+  var land: List<Cell> = [first], cell = first
+  for heading in trail {
+    cell = shape.step(Pose { cell, heading })?.cell else continue
+    land.push(cell)
+  }
+
+  around = land.flat_map(inner => {
+    Direction.all.filter_map(heading => shape.step(Pose { cell: inner, heading })?.cell)
+  })
+
+  Island { land, walls: around.filter(outer => not land.has(outer)) }
+}
+
+test "a route to or from any small island is answered nearby" (
+  plan: Plan,
+  trail: Trail,
+  a: Pose,
+  b: Pose,
+) {
+  shape = plan.shape(scale: huge)
+  (inner, other) = (by_corner(shape, a), by_corner(shape, b))
+  Island { land, walls } = island_from(shape, inner.cell, trail)
+  turn_cost = each(0, 1, 3)
+
+  inward = shape.route(other, :cell(inner.cell), cell => cost_among(walls, shape, cell), turn_cost)
+  expect (inward is not none) == (land.has(other.cell) or walls.has(other.cell))
+
+  outward = shape.route(inner, :cell(other.cell), cell => cost_among(walls, shape, cell), turn_cost)
+  expect (outward is not none) == land.has(other.cell)
+
+  if inward is none {
+    expect shape.route(other, :pose(inner), cell => cost_among(walls, shape, cell), turn_cost)
+      is none
+  }
 }
