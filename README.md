@@ -190,9 +190,19 @@ fn main() {
   differ, forward beats right and right beats left.
 
 Time and memory go by the cells within the budget, and for a route by those no dearer than its goal.
-Spreading over a cube of 512 takes about 0.5 s and 140 MB, and crossing it 1 to 3 s and 300 MB. To
-find that there's no route, a search tries all that's within its budget, unless the goal is a wall.
-So give a budget on a huge shape.
+Spreading over a cube of 512 takes about 0.5 s and 140 MB, and crossing it 1 to 3 s and 300 MB.
+
+A goal on a wall is refused at once, unless the walker is on it and only has to turn. If walls and
+open edges shut the goal off from the walker, time and memory go by the smaller side: the cells that
+the walker can reach within the budget, or those that are shut in with the goal. An island may lie
+across seams. In a world of any size, one of 10,000 cells is refused in about 0.02 s, and one of a
+million in 2 s and 500 MB. To find that out, a route may ask for the costs of cells around its goal,
+even beyond the budget.
+
+A route may still be slow in these cases, so give a budget if they can arise on a huge shape:
+- Both sides are large.
+- Only handedness rules a route out, as when a walker on a cube is asked to arrive mirrored.
+- The goal or the turns are very dear, since the search first tries everything that's cheaper.
 
 ## What's proved
 These hold for every shape that can be built, at any size.
@@ -271,6 +281,7 @@ proofs/.
 - How often and in what order `filled_by` calls its closure.
 - That a surface's searches end without a panic, and that its `route` matches its shape's.
 - That cutting faces and gluing them back changes no search.
+- That a wall or a small island is refused without searching the world around it.
 - Searches at their real sizes (test/large_searches.stet), and that a resize stays fast on a huge
   shape (test/large_resizes.stet).
 - The wording of errors.

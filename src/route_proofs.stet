@@ -156,6 +156,52 @@ proof fn walls_are_out_of_reach(trip: Trip, cost_of: fn(Cell) -> Cost?, pose: Po
   }
 }
 
+// The flood has the goal, and each cell from which a walker can step into one that's done.
+spec fn Trip.is_flooding(self, cost_of: fn(Cell) -> Cost?, flood: Flood) -> Bool {
+  Flood { cells, done } = flood
+  are_on_shape = every cell: Cell {
+    if cells.has(cell) { @shape.has(cell) }
+  }
+
+  has_ways_in = every pose: Pose {
+    if @played(cost_of, pose, :forward) is some(to)
+        and cells.position(to.pose.cell) is some(at)
+        and at < done {
+      cells.has(pose.cell)
+    }
+  }
+
+  cells.has(@goal.on_cell()) and are_on_shape and has_ways_in
+}
+
+proof fn steps_come_from_neighbors(trip: Trip, cost_of: fn(Cell) -> Cost?, cell: Cell) {
+  require trip.shape.has(cell)
+
+  claim every pose: Pose {
+    if trip.played(cost_of, pose, :forward) is some(to) and to.pose.cell == cell {
+      cost_of(cell) is not none
+        and trip.shape.step(Pose { cell, heading: to.pose.heading.opposite })?.cell == pose.cell
+    }
+  }
+}
+
+proof fn full_floods_have_no_way_in(
+  trip: Trip,
+  cost_of: fn(Cell) -> Cost?,
+  flood: Flood,
+  pose: Pose,
+  moves: [Move],
+) {
+  require trip.is_flooding(cost_of, flood) and flood.done == flood.cells.size
+  require not flood.cells.has(pose.cell)
+
+  claim trip.price(cost_of, pose, moves) is none
+
+  if moves.size > 0 and trip.played(cost_of, pose, moves[0]) is some(first) {
+    full_floods_have_no_way_in(trip, cost_of, flood, first.pose, moves[1..])
+  }
+}
+
 // No way on from a visit that was found takes less effort than the arrival did.
 proof fn arrival_is_easiest(
   trip: Trip,

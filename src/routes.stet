@@ -2,7 +2,8 @@
 // 1. Go outward from the start, cheapest first, to learn the least effort for each pose.
 // 2. Go back from the goal, to mark the poses that are on some best route.
 // 3. Go forward through those, taking the first move that stays on one.
-// The last two settle ties, which the first could only do by comparing whole routes.
+// The last two settle ties, which the first could only do by comparing whole routes. The
+// first gives up early if a flood from the goal shows that it's shut off.
 
 part of shape
 
@@ -42,7 +43,7 @@ pub fn Shape.route(
   }
 
   trip = Trip { shape: self, from, goal, turn_cost, budget }
-  survey = trip.survey(cost_of)
+  survey = try trip.survey(cost_of)
   end = survey.arrival else {
     prove every moves: [Move] { not trip.is_beaten_by(cost_of, none, moves) } by {
       arrival_is_easiest(trip, cost_of, survey, trip.start(), moves)
@@ -128,19 +129,37 @@ fn Trip.before(self, pose: Pose, move: Move) -> Pose? {
 // less.
 data Survey { efforts: Efforts, arrival: Visit? }
 
-fn Trip.survey(self, cost_of: pure fn(Cell) -> Cost?) -> Survey {
-  proved require @shape.has(@from.cell)
+// Returns none if it finds that the goal is shut off from the walker.
+fn Trip.survey(self, cost_of: pure fn(Cell) -> Cost?) -> Survey? {
+  proved require @shape.has(@from.cell) and @shape.has(@goal.on_cell())
 
-  claim @is_surveyed(cost_of, result)
+  claim if result is some(survey) {
+    @is_surveyed(cost_of, survey)
+  } else {
+    every moves: [Move] { @price(cost_of, @from, moves) is none }
+  }
 
-  var efforts = Efforts(), waiting = Waiting()
+  var efforts = Efforts(), waiting = Waiting(), flood = @new_flood()
   waiting.push(@start(), is_likely_last: true)
   while waiting.pop() is some(visit) {
-    invariant @is_surveying(cost_of, efforts, waiting)
+    invariant @is_surveying(cost_of, efforts, waiting) and @is_flooding(cost_of, flood)
     decreases (Int.max_value() - efforts.size, waiting.size())
 
     if @goal.has(visit.pose) { return Survey { efforts, arrival: visit } }
-    if efforts.add_first(visit) { @queue_moves(visit, efforts, cost_of, edit waiting) }
+    if not efforts.add_first(visit) { continue }
+    @queue_moves(visit, efforts, cost_of, edit waiting)
+
+    // The two sides take turns, so the smaller one sets the time.
+    if efforts.size % poses_per_flooded_cell == 0 {
+      @widen(edit flood, cost_of)
+      if @is_shut_off(flood) {
+        prove every moves: [Move] { @price(cost_of, @from, moves) is none } by {
+          full_floods_have_no_way_in(self, cost_of, flood, @from, moves)
+        }
+
+        return none
+      }
+    }
   }
 
   Survey { efforts, arrival: none }

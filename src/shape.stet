@@ -2,6 +2,7 @@
 // made from one.
 
 part steps, lines, neighborhoods, presets, spreads, spread_rules, routes, route_rules, route_proofs
+part floods
 
 import ./efforts { Effort, Efforts, Visit, Waiting }
 import ./offers { Offer, Offers, is_taken_before }

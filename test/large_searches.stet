@@ -52,7 +52,22 @@ fn search_among_many_faces() {
   check("a long route", long?.moves.size == count - 1)
 }
 
+// The wall shuts in a million cells.
+fn walled_square(cell: Cell) -> Cost? {
+  distance = max((2 * cell.x - 2001).abs(), (2 * cell.y - 2001).abs())
+  if cell.face == BoxFace.front.number and distance == 1001 { none } else { 1 }
+}
+
+// This would never end if a search went through the world outside the wall.
+fn refuse_a_large_island() {
+  cube = Shape.cube(1_000_000_000)
+  (outside, inside) = (Pose(BoxFace.front.number, 5, 5), Pose(BoxFace.front.number, 1000, 1000))
+  check("refusing a way in", cube.route(outside, :cell(inside.cell), walled_square) is none)
+  check("refusing a way out", cube.route(inside, :cell(outside.cell), walled_square) is none)
+}
+
 fn main() {
   cross_a_cube()
+  refuse_a_large_island()
   search_among_many_faces()
 }
