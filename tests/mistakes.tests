@@ -1,4 +1,4 @@
-import gluedgrids { Pose, Shape }
+import gluedgrids { Cell, Pose, Shape, Surface }
 import sim
 import tasks
 import ./helpers { at }
@@ -31,6 +31,25 @@ test "a route panics at an end off the shape, a cost below 1, or a negative turn
   expect panics(() => route_with(cost: 0))
   expect panics(() => route_with(turn_cost: -1))
   expect panics(() => route_with(budget: -1))
+}
+
+// A sheet whose town at (0, 0) costs 0.
+fn free_town() -> Surface<Int> {
+  Surface<Int>.filled_by(Shape.sheet(5, 5), cell => if cell == at(0, 0) { 0 } else { 1 })
+}
+
+test "a spread panics if any of its starts costs 0, whatever the budget" {
+  land = free_town()
+  (starts, budget): (List<Cell>, Int) =
+    each(([at(0, 0)], Int.max_value()), ([at(4, 4), at(0, 0)], 0))
+  expect panics(() => { _ = land.shape.spread(starts, cell => land.at(cell), budget) })
+  expect panics(() => { _ = land.spread(starts, cost => cost, budget) })
+}
+
+test "a route panics if its start costs 0, whatever the goal" {
+  (land, from, to) = (free_town(), Pose(0, 0, 0, :east), at(each(0, 1, 2), 0))
+  expect panics(() => { _ = land.shape.route(from, :cell(to), cell => land.at(cell)) })
+  expect panics(() => { _ = land.route(from, :cell(to), cost => cost) })
 }
 
 fn resize_to(width: Int, height: Int) {
