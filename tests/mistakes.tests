@@ -1,7 +1,8 @@
-import gluedgrids { Cell, Pose, Shape, Surface }
+import gluedgrids { Cell, Goal, Pose, Shape, Surface }
 import sim
 import tasks
-import ./helpers { at }
+import ./helpers { Plan, at, pose_on }
+import ./terrains { SmallBudget, Terrain }
 
 fn panics(call: concurrent fn()) -> Bool {
   sim.allow_panics(1)
@@ -50,6 +51,36 @@ test "a route panics if its start costs 0, whatever the goal" {
   (land, from, to) = (free_town(), Pose(0, 0, 0, :east), at(each(0, 1, 2), 0))
   expect panics(() => { _ = land.shape.route(from, :cell(to), cell => land.at(cell)) })
   expect panics(() => { _ = land.route(from, :cell(to), cost => cost) })
+}
+
+type BadCost = Int where it < 1
+
+// Both searches start from `from`, whose cell has the bad cost. The spread has other starts too.
+data BadStart { plan: Plan, seed: u32, cost: BadCost, from: Pose, to: Pose, other: Pose }
+
+test "any search panics at a cost below 1 on any start" (drawn: BadStart, small: SmallBudget) {
+  shape = drawn.plan.shape()
+  (from, to) = (pose_on(shape, drawn.from), pose_on(shape, drawn.to))
+  other = pose_on(shape, drawn.other)
+  var land = each(Terrain.flat, :maze).costs(shape, drawn.seed)
+  land.set(from.cell, drawn.cost)
+  budget = each(0, small, Int.max_value())
+  turn_cost = each(0, 1)
+
+  for place in 0..3 {
+    var starts: List<Cell> = [to.cell, other.cell]
+    starts.insert(place, from.cell)
+    expect panics(() => { _ = shape.spread(starts, cell => land.at(cell), budget) })
+    expect panics(() => { _ = land.spread(starts, cost => cost, budget) })
+  }
+
+  for goal in [Goal.cell(to.cell), :pose(to), :pose(from)] {
+    expect panics(() => {
+      _ = shape.route(from, goal, cell => land.at(cell), turn_cost, budget)
+    })
+
+    expect panics(() => { _ = land.route(from, goal, cost => cost, turn_cost, budget) })
+  }
 }
 
 fn resize_to(width: Int, height: Int) {
