@@ -28,6 +28,7 @@ None.
 16. If walls and open edges shut a route's goal off from the walker, its time and memory go by the
     smaller side: the cells that the walker can reach within the budget, or those shut in with the
     goal. So a small island is refused quickly, however large the world around it is.
+17. A cost below 1 on any start of a search always panics, whatever the goal and the budget.
 
 ## Other rules
 - A flipped joint is a half twist, which swaps a walker's left and right, whichever two sides meet.
@@ -64,5 +65,5 @@ None.
   back to north, east, south, then west. Cells are listed by total, then face, row and column.
 - Of the cheapest routes, the answer has the fewest moves. Of those, at the first move where two
   differ, forward beats right, and right beats left.
-- A search only asks for the costs of the cells that it comes to, and of a route's goal and some
-  cells around it, even beyond the budget. So a cost below 1 anywhere else goes unnoticed.
+- A search only asks for the costs of its starts, the cells that it comes to, and a route's goal and
+  some cells around it, even beyond the budget. So a cost below 1 anywhere else goes unnoticed.

@@ -125,7 +125,8 @@ A cell or a pose that you kept may be gone after a face shrinks, so test it with
 ## Distances and routes
 Both searches take a closure that gives the `Cost` of stepping into a cell, which is 1 or more, or
 none for a wall. On a `Surface` it's passed the cell's value, and on a `Shape` the cell. A start
-isn't paid for, and may be on a wall. A total may equal the optional `budget`, but not exceed it.
+isn't paid for, and may be on a wall, but a cost below 1 there always panics. A total may equal the
+optional `budget`, but not exceed it.
 
 A **spread** goes out from a list of cells, and says how far each cell is and whose it is.
 ```stet
@@ -281,6 +282,7 @@ proofs/.
 - How often and in what order `filled_by` calls its closure.
 - That a surface's searches end without a panic, and that its `route` matches its shape's.
 - That cutting faces and gluing them back changes no search.
+- That a cost below 1 on a start always panics.
 - That a wall or a small island is refused without searching the world around it.
 - Searches at their real sizes (test/large_searches.stet), and that a resize stays fast on a huge
   shape (test/large_resizes.stet).
@@ -289,6 +291,6 @@ proofs/.
 
 **Checked at run time:** a size below 1, an inside-out window, or a cell, pose or face that isn't on
 the shape is the caller's mistake, and panics. So is a negative turn cost or budget, or a cost below
-1 on a cell that a search asks about. `get`, `has`, `seam`, `glue` and `resize` accept any cell,
-edge or face, so test outside input with `has`. A surface, patch or search that's too large for
-memory also panics.
+1 on a start, or on any other cell that a search asks about. `get`, `has`, `seam`, `glue` and
+`resize` accept any cell, edge or face, so test outside input with `has`. A surface, patch or search
+that's too large for memory also panics.

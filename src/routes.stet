@@ -33,6 +33,8 @@ pub fn Shape.route(
   claim if result is some(route) { question.is_real(cost_of, route) }
   claim every moves: [Move] { not question.is_beaten_by(cost_of, result, moves) }
 
+  check_cost(from.cell, cost_of)
+
   // A search would have to try every cell in reach to find this out.
   if not goal.needs_no_step(from) and cost_of(goal.on_cell()) is none {
     prove every moves: [Move] { question.price(cost_of, from, moves) is none } by {

@@ -52,6 +52,7 @@ pub fn Shape.spread(
     }
 
     if not @has(cell) { panic("a start isn't on the shape") }
+    check_cost(cell, cost_of)
     offers.push(Offer { cell, reach: Reach { total: 0, nearest, way_back: none } })
   }
 
@@ -70,6 +71,9 @@ pub fn Shape.spread(
     }
   }
 }
+
+// A start isn't paid for, but asking for its cost makes one that's below 1 panic in every search.
+fn check_cost(start: Cell, cost_of: pure fn(Cell) -> Cost?) { _ = cost_of(start) }
 
 fn Shape.offer_neighbors(
   self,
