@@ -14,7 +14,7 @@ for name in $(sed -n 's/^pub fn [A-Za-z]*\.\([a-z_]*\).*/\1/p' src/*.stet); do
 done
 
 mkdir "$scratch/samples"
-cp tests/every_call.stet "$scratch/samples"
+cp tests/every_call.stet tests/never_panics.stet "$scratch/samples"
 awk -v folder="$scratch/samples" '
   /^```/ { file = "" }
   file { print > file }
