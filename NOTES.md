@@ -16,7 +16,8 @@ None.
    resize of that face changes its size. A box has no open edge.
 9. A line has each single step once, and ends only where it falls off or closes.
 10. Each item of a stamp is painted or reported, and no other cell changes.
-11. I can release a program that calls any of the package's functions.
+11. I can release a program that calls any of the package's functions. If my function checks its
+    cells and gives valid costs, it can state that its spread or route never panics.
 12. If I replay a route with ordinary steps and turns, I enter no wall, end at the goal, and pay
     just its total. If I follow a spread's way back, I end at the start that it named.
 13. Nothing is cheaper than a reported total, and nothing within the budget is reported as out of

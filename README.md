@@ -205,6 +205,30 @@ A route may still be slow in these cases, so give a budget if they can arise on 
 - Only handedness rules a route out, as when a walker on a cube is asked to arrive mirrored.
 - The goal or the turns are very dear, since the search first tries everything that's cheaper.
 
+### Stating that your search never panics
+Test your cells with `has`, and give valid costs. Then `claim never panics` needs no exception, on a
+shape or on a surface. A search that's too large to store runs out of memory, which no claim in Stet
+covers.
+```stet
+import local/gluedgrids { BoxFace, Cell, Pose, Shape }
+
+fn distance(shape: Shape, from: Pose, to: Cell) -> Int {
+  claim never panics
+
+  if not shape.has(from.cell) or not shape.has(to) { return 0 }
+  shape.route(from, :cell(to), _ => 1, budget: 30)?.total else -1
+}
+
+fn main() {
+  walker = Pose(BoxFace.front.number, 1, 1, :north)
+  home = Cell { face: BoxFace.back.number, x: 1, y: 1 }
+  Console.print("{distance(Shape.cube(4), walker, home)}")  // 8
+}
+```
+Stet then proves the search for every closure that your program gives it, even in a function with no
+claim. So none of those may panic, on any cell or value. Write `cell => try costs.get(cell)`, and
+not `cell => costs.at(cell)`, and make a `Cost` from a plain Int by `Cost.of`.
+
 ## What's proved
 These hold for every shape that can be built, at any size.
 
@@ -257,9 +281,7 @@ These hold for every shape that can be built, at any size.
   and `each_cell`. Given cells that are on the shape, nor do `walk`, `line`, `locate`, `set` and
   the stamps.
 - `neighborhood`, `cut_out` and `filled` don't either, up to 2^56 cells in a window or a face.
-- Given valid costs, and starts and a goal on the shape, `spread` never panics. `route` can then
-  only panic by saying that it has too many poses to store. That it doesn't say so too early is only
-  tested.
+- Given valid costs, and starts and a goal on the shape, `spread` and `route` never panic.
 
 **Where the proofs stop:**
 - The rules for searches are proved for a `Shape`'s. Of a `Surface`'s, it's only proved that a
@@ -270,9 +292,8 @@ These hold for every shape that can be built, at any size.
   `stet test --scripts` runs, since `stet prove` alone only tries a few types. If a claim of yours
   relies on one of these rules, Stet may prove it again for your types.
 - Stet doesn't use these proofs for your program's `must` lines. `must not panic` refuses even a
-  step, so put `claim never panics` on your own functions instead, except those that call `route`,
-  where Stet can't prove it. `must terminate` refuses running through a whole `line`, so call its
-  `next` in a loop that has a limit.
+  step, so put `claim never panics` on your own functions instead. `must terminate` refuses running
+  through a whole `line`, so call its `next` in a loop that has a limit.
 
 The claims are beside the functions in src/, and the laws about several calls are in proved.stet and
 proofs/.
@@ -287,7 +308,8 @@ proofs/.
 - Searches at their real sizes (test/large_searches.stet), and that a resize stays fast on a huge
   shape (test/large_resizes.stet).
 - The wording of errors.
-- That a program which imports the package can be released (test/importers.sh).
+- That a program which imports the package can be released, even if it claims that its calls never
+  panic (test/importers.sh).
 
 **Checked at run time:** a size below 1, an inside-out window, or a cell, pose or face that isn't on
 the shape is the caller's mistake, and panics. So is a negative turn cost or budget, or a cost below

@@ -77,7 +77,7 @@ pub fn route_anywhere(
 ) {
   require shape.has(from.cell) and shape.has(goal.on_cell())
 
-  claim never panics except [efforts.too_many_poses]
+  claim never panics
   claim terminates
 
   _ = shape.route(from, goal, cell => try costs.get(cell), turn_cost, budget)

@@ -2,6 +2,7 @@
 
 import ./pose { Cell, Pose }
 import ./shape { Total }
+import ./unreachable { unreachable }
 
 // Every move adds to an effort, even a free turn.
 internal data Effort { total: Total, moves: Size }
@@ -16,6 +17,17 @@ internal fn is_easier(a: Visit, b: Visit) -> Bool {
 // A map from poses to efforts. Poses that differ only in their headings share an entry, which saves
 // memory, and keeps a turn's lookup in the cache.
 internal type Efforts { by_heading: Map<(Cell, Bool), [Effort?; 4]>, pub readonly size: Size }
+  // A map can't hold enough entries for this to overflow.
+  claim @size == @by_heading.values().sum(known_count)
+
+spec fn known_count(efforts: [Effort?; 4]) -> Int {
+  claim 0 <= result <= 4
+
+  Int(efforts[0] is not none)
+    + Int(efforts[1] is not none)
+    + Int(efforts[2] is not none)
+    + Int(efforts[3] is not none)
+}
 
 internal fn Efforts.new() -> Efforts {
   claim result.size == 0 and every pose: Pose { result.get(pose) is none }
@@ -39,11 +51,9 @@ internal inline fn Efforts.add_first(edit self, visit: Visit) -> Bool {
   edit efforts = @by_heading.get_or_insert((pose.cell, pose.is_mirrored), [none; 4])
   if efforts[Int(pose.heading)] is not none { return false }
   efforts[Int(pose.heading)] = visit.effort
-  @size = Size.of(@size + 1) else too_many_poses()
+  @size = Size.of(@size + 1) else unreachable()
   true
 }
-
-fn too_many_poses() -> never { panic("a search has more poses than memory can hold") }
 
 // A queue that gives out its easiest visit first. Those that arrive in order skip the heap.
 internal type Waiting { in_order: Deque<Visit>, others: Heap<Visit> }

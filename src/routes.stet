@@ -112,7 +112,7 @@ fn Trip.after(self, visit: Visit, move: Move, cost_of: pure fn(Cell) -> Cost?) -
   cost: Total = if move == :forward { try cost_of(pose.cell) } else { @turn_cost }
   Effort { total, moves } = visit.effort
   if cost > @budget - total { return none }
-  more_moves = Size.of(moves + 1) else panic("a route has fewer moves than there are known poses")
+  more_moves = Size.of(moves + 1) else unreachable()
   Visit { pose, effort: Effort { total: total + cost, moves: more_moves } }
 }
 
@@ -121,7 +121,7 @@ fn Trip.before(self, pose: Pose, move: Move) -> Pose? {
   proved require @shape.has(pose.cell)
 
   match move {
-    :forward => @shape.step_back(pose)
+    :forward => (try @shape.search_step(pose.turned_around())).turned_around()
     :right => pose.turned_left()
     :left => pose.turned_right()
   }
@@ -306,8 +306,7 @@ fn Trip.follow(self, visits: Set<Visit>, best: Effort, cost_of: pure fn(Cell) ->
     invariant visits.has(visit) and visit.effort.moves == done
     invariant @are_poses_after(cost_of, moves, poses) and visit.pose == (poses.last() else @from)
 
-    (move, next) =
-      @first_move(visit, visits, cost_of) else panic("a best route goes on to the goal")
+    (move, next) = @first_move(visit, visits, cost_of) else unreachable()
     moves.push(move)
     poses.push(next.pose)
     visit = next

@@ -8,6 +8,7 @@ import ./efforts { Effort, Efforts, Visit, Waiting }
 import ./offers { Offer, Offers, is_taken_before }
 import ./patch { Patch, Window }
 import ./pose { Cell, Direction, Pose }
+import ./unreachable { unreachable }
 
 // A number of cells along an edge.
 pub type Length = Int where it >= 1

@@ -113,6 +113,8 @@ fn Shape.offer_neighbors(
 // An importer's release would refuse `step` in a search, since it takes a claim to meet its
 // `require`.
 fn Shape.search_step(self, from: Pose) -> Pose? {
-  if not @has(from.cell) { panic("a search stays on the shape") }
+  proved require @has(from.cell)
+
+  if not @has(from.cell) { unreachable() }
   @step(from)
 }
