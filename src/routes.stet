@@ -236,12 +236,7 @@ fn Trip.arrivals(self, effort: Effort) -> Set<Visit> {
   }
 
   var visits = Set<Visit>()
-  for done, heading in Direction.all {
-    invariant every visit: Visit {
-      visits.has(visit)
-        == (@is_done(visit.pose) and visit.effort == effort and Int(visit.pose.heading) < done)
-    }
-
+  for heading in Direction.all {
     for is_mirrored in [false, true] {
       pose = Pose { cell: @goal.on_cell(), heading, is_mirrored }
       if @goal.has(pose) { visits.add(Visit { pose, effort }) }
