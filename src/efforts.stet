@@ -17,7 +17,7 @@ internal fn is_easier(a: Visit, b: Visit) -> Bool {
 // A map from poses to efforts. Poses that differ only in their headings share an entry, which saves
 // memory, and keeps a turn's lookup in the cache.
 internal type Efforts { by_heading: Map<(Cell, Bool), [Effort?; 4]>, pub readonly size: Size }
-  // A map can't hold enough entries for this to overflow.
+  // So the size can't overflow, since a map runs out of memory first.
   claim @size == @by_heading.values().sum(known_count)
 
 spec fn known_count(efforts: [Effort?; 4]) -> Int {

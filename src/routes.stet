@@ -2,8 +2,8 @@
 // 1. Go outward from the start, cheapest first, to learn the least effort for each pose.
 // 2. Go back from the goal, to mark the poses that are on some best route.
 // 3. Go forward through those, taking the first move that stays on one.
-// The last two settle ties, which the first could only do by comparing whole routes. The
-// first gives up early if a flood from the goal shows that it's shut off.
+// The last two settle ties, which the first could only do by comparing whole routes. The first
+// gives up early if a flood from the goal shows that it's shut off.
 
 part of shape
 
@@ -121,6 +121,7 @@ fn Trip.before(self, pose: Pose, move: Move) -> Pose? {
   proved require @shape.has(pose.cell)
 
   match move {
+    // This is `step_back`, in a form that an importer's release accepts.
     :forward => (try @shape.search_step(pose.turned_around())).turned_around()
     :right => pose.turned_left()
     :left => pose.turned_right()
