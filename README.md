@@ -58,8 +58,8 @@ fn main() {
 }
 ```
 - A `Cell` is a face's number with an x from the west and a y from the north, all counted from 0.
-- A `Pose` is a cell, a heading, and whether the walker is mirrored. `turned_left`, `turned_right`
-  and `turned_around` go by the walker's own hands.
+- A `Pose` is a cell, a heading (north, east, south or west), and whether the walker is mirrored.
+  `turned_left`, `turned_right` and `turned_around` go by the walker's own hands.
 - A `:plain` joint tapes two faces together, fronts up, whichever sides meet. A `:flipped` one has
   a half twist, and mirrors what crosses it. An edge that isn't glued is open.
 
@@ -126,7 +126,7 @@ A cell or a pose that you kept may be gone after a face shrinks, so test it with
 Both searches take a closure that gives the `Cost` of stepping into a cell, which is 1 or more, or
 none for a wall. On a `Surface` it's passed the cell's value, and on a `Shape` the cell. A start
 isn't paid for, and may be on a wall, but a cost below 1 there always panics. A total may equal the
-optional `budget`, but not exceed it.
+`budget`, but not exceed it. That's the largest Int unless you give one.
 
 A **spread** goes out from a list of cells, and says how far each cell is and whose it is.
 ```stet
