@@ -1,4 +1,4 @@
-import gluedgrids { Cell, Goal, Pose, Shape, Surface }
+import gluedgrids { Cell, Goal, Patch, Pose, Shape, Surface, Window }
 import sim
 import tasks
 import ./helpers { Plan, at, pose_on }
@@ -8,6 +8,43 @@ fn panics(call: concurrent fn()) -> Bool {
   sim.allow_panics(1)
   tasks.isolated(() => call()) catch _ { return true }
   false
+}
+
+fn stamp_a_hole(center: Pose) {
+  var land = Surface<Char>.filled(Shape.sheet(3, 2), '-')
+  land.stamp(center, Patch<Char?>.filled_by(Window.around(0), (_, _) => none)) catch _ {}
+}
+
+test "a walker just off the shape panics, even in a call that would go nowhere" {
+  (sheet, land) = (Shape.sheet(3, 2), Surface<Char>.filled(Shape.sheet(3, 2), '-'))
+  (walker, is_off) = each((Pose(0, 3, 0, :west), true), (Pose(0, 2, 0, :west), false))
+  expect panics(() => { _ = sheet.step(walker) }) == is_off
+  expect panics(() => { _ = sheet.step_back(walker) }) == is_off
+  expect panics(() => { _ = sheet.walk(walker, 0) }) == is_off
+  expect panics(() => { _ = sheet.line(walker) }) == is_off
+  expect panics(() => { _ = sheet.locate(walker, 0, 0) }) == is_off
+  expect panics(() => { _ = land.at(walker.cell) }) == is_off
+  expect panics(() => { _ = land.cut_out(walker, Window.around(0)) }) == is_off
+  expect panics(() => stamp_a_hole(walker)) == is_off
+}
+
+fn make_sheet(width: Int) { _ = Shape.sheet(width, 1) }
+
+test "making a sheet panics at a size below 1" {
+  expect not panics(() => make_sheet(width: 1))
+  expect panics(() => make_sheet(width: 0))
+}
+
+fn make_window(left: Int, right: Int) { _ = Window { left, top: 0, right, bottom: 0 } }
+
+test "making a window panics if it's inside out" {
+  expect not panics(() => make_window(left: 0, right: 0))
+  expect panics(() => make_window(left: 1, right: 0))
+}
+
+test "filling a surface panics if it has more cells than memory can hold" {
+  expect not panics(() => { _ = Surface<Char>.filled(Shape.cube(2), '-') })
+  expect panics(() => { _ = Surface<Char>.filled(Shape.cube(1_000_000_000), '-') })
 }
 
 fn spread_from(x: Int, cost: Int, budget: Int) {
@@ -51,6 +88,12 @@ test "a route panics if its start costs 0, whatever the goal" {
   (land, from, to) = (free_town(), Pose(0, 0, 0, :east), at(each(0, 1, 2), 0))
   expect panics(() => { _ = land.shape.route(from, :cell(to), cell => land.at(cell)) })
   expect panics(() => { _ = land.route(from, :cell(to), cost => cost) })
+}
+
+test "a spread only panics at a cell that costs 0 if it comes to that cell" {
+  land = Surface<Int>.filled_by(Shape.sheet(5, 1), cell => if cell == at(4, 0) { 0 } else { 1 })
+  expect land.spread([at(0, 0)], cost => cost, budget: 1).cells() == [at(0, 0), at(1, 0)]
+  expect panics(() => { _ = land.spread([at(0, 0)], cost => cost) })
 }
 
 type BadCost = Int where it < 1

@@ -70,6 +70,22 @@ test "the tip of a quarter-turn cone isn't ambiguous, since four copies of it li
   expect view(cone, Pose(0, 0, 0), 1) == "aac aab bcd"
 }
 
+test "on a thin box, the walker's own cell is just behind an ambiguous place" {
+  (box, walker) = (Shape.box(8, 8, 1), Pose(BoxFace.front.number, 0, 0, :north))
+  expect box.locate(walker, -1, -1) is :ambiguous(_)
+  expect box.locate(walker, -2, -2) == :at(Pose { ..walker, heading: :south })
+}
+
+test "the place past a pillow's corner is the walker's own cell" {
+  var pillow = Shape.new()
+  (first, second) = (pillow.add_face(2, 2), pillow.add_face(2, 2))
+  pillow.glue(Edge(first, :north), Edge(second, :north))
+  pillow.glue(Edge(first, :south), Edge(second, :south))
+  pillow.glue(Edge(first, :east), Edge(second, :west))
+  pillow.glue(Edge(first, :west), Edge(second, :east))
+  expect pillow.locate(Pose(first, 0, 0, :north), -1, -1) == :at(Pose(first, 0, 0, :south))
+}
+
 test "routes that reach one cell with different headings disagree" {
   // Three of the one cell's corners meet at a point, as three faces do on a cube.
   var shape = Shape.sheet(1, 1)

@@ -1,4 +1,4 @@
-import gluedgrids { BoxFace, Cell, Cost, Goal, Pose, Route, Shape }
+import gluedgrids { BoxFace, Cell, Cost, Goal, Pose, Route, Shape, Surface }
 import ./helpers { at, on_box }
 
 // Such as "RFF at 2".
@@ -116,6 +116,17 @@ test "an island can lie across seams" {
   found = cube.route(from, :cell(corner), cell => if walls[..2].has(cell) { none } else { 1 })
   expect told(found) == "FLFFLF at 4"
   expect found?.poses.last() == Pose { cell: corner, heading: :south }
+}
+
+test "an island can lie across a flipped joint" {
+  walls = [at(1, 0), at(0, 1), at(38, 39), at(39, 38)]
+  band = Surface<Bool>.filled_by(Shape.twisted_band(40, 40), cell => walls.has(cell))
+  goal = Goal.cell(at(39, 39))
+  expect band.route(Pose(0, 2, 0, :west), goal, is_wall => if is_wall { none } else { 1 }) is none
+
+  found = band.route(Pose(0, 1, 0, :west), goal, is_wall => if is_wall { none } else { 1 })
+  expect told(found) == "FF at 2"
+  expect found?.poses.last() == Pose { ..Pose(0, 39, 39, :west), is_mirrored: true }
 }
 
 // The wall shuts in 10,000 cells.

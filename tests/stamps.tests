@@ -66,6 +66,17 @@ test "a lossy stamp paints what fits, and returns the rest" {
   ]
 }
 
+test "a lossy stamp over a corner paints all but the item that's past it" {
+  var cube = Surface<Char>.filled(Shape.cube(2), '-')
+  misfits = cube.stamp_lossy(Pose(BoxFace.front.number, 1, 0, :north), pattern("abc\ndef\nghi"))
+  expect misfits.map(misfit => "{misfit}")
+    == ["the pattern's item at (1, -1) is past a corner, where it has no single place"]
+
+  // The faces are the front, right, back, left, top and bottom.
+  expect BoxFace.all.map(face => drawn(cube, face.number))
+    == ["de gh", "f- i-", "-- --", "-- --", "-- ab", "-- --"]
+}
+
 test "every item is painted or reported, and nothing else changes" (
   plan: Plan,
   pick: u16,

@@ -1,11 +1,18 @@
-import gluedgrids { Cell, Shape, Surface }
-import ./helpers { Plan }
+import gluedgrids { Cell, Edge, Shape, Surface }
+import ./helpers { Plan, at }
 
 test "a cell that isn't on the shape has no value" {
   surface = Surface.filled(Shape.sheet(3, 2), 7)
   expect surface.get(Cell { face: 0, x: 2, y: 1 }) == 7
   (face, x, y) = each((1, 0, 0), (-1, 0, 0), (0, 3, 0), (0, -1, 1), (0, 0, 2), (0, 0, -1))
   expect surface.get(Cell { face, x, y }) is none
+}
+
+test "a surface can be filled on a shape with no faces" {
+  surface = Surface<Int>.filled(Shape.new(), 1)
+  expect surface.get(at(0, 0)) is none
+  expect surface.shape.seam(Edge(0, :north)) is none
+  expect surface.spread([], cost => cost).cells().is_empty()
 }
 
 test "a value that owns memory is changed in place" {
