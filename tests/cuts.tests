@@ -2,8 +2,8 @@
 
 import gluedgrids { Cell, Direction, Edge, Goal, Joint, Pose, Shape, Surface }
 import random
-import ./helpers { Plan, all_poses }
-import ./terrains { Terrain, all_cells }
+import ./helpers { Plan, all_cells, all_poses, mirrored }
+import ./search_helpers { Terrain }
 
 // A shape that's been cut up and glued back, and where each pose of the whole one is on it.
 data Cut { shape: Shape, poses: Map<Pose, Pose> }
@@ -85,11 +85,7 @@ fn dice(whole: Shape, seed: u32) -> Cut {
 
     for _ in 0..4 {
       poses[pose] = moved
-      poses[Pose { ..pose, is_mirrored: true }] = Pose {
-        ..moved,
-        is_mirrored: not moved.is_mirrored,
-      }
-
+      poses[mirrored(pose)] = Pose { ..moved, is_mirrored: not moved.is_mirrored }
       pose = pose.turned_right()
       moved = moved.turned_right()
     }

@@ -1,4 +1,19 @@
+// What the tests of several features share.
+
 import gluedgrids { BoxFace, Cell, Direction, Edge, Joint, Length, Pose, Seam, Shape }
+
+pub fn on_box(face: BoxFace, x: Int, y: Int) -> Cell { Cell { face: face.number, x, y } }
+
+// A cell of a shape that has one face.
+pub fn at(x: Int, y: Int) -> Cell { Cell { face: 0, x, y } }
+
+pub fn mirrored(pose: Pose) -> Pose { Pose { ..pose, is_mirrored: true } }
+
+pub fn all_cells(shape: Shape) -> List<Cell> {
+  var cells = List<Cell>()
+  shape.each_cell(cell => cells.push(cell))
+  cells
+}
 
 pub fn all_poses(shape: Shape) -> List<Pose> {
   var poses = List<Pose>()
@@ -9,6 +24,14 @@ pub fn all_poses(shape: Shape) -> List<Pose> {
   })
 
   poses
+}
+
+// Puts a pose that a test has drawn on the shape, by wrapping its face, x and y. Any of the shape's
+// poses can come out.
+pub fn pose_on(shape: Shape, pose: Pose) -> Pose {
+  face = pose.cell.face.floor_mod(shape.face_count())
+  (x, y) = (pose.cell.x.floor_mod(shape.width(face)), pose.cell.y.floor_mod(shape.height(face)))
+  Pose { ..pose, cell: Cell { face, x, y } }
 }
 
 pub data FaceLayout { width: Int, height: Int, seams: List<Seam?> }
@@ -52,13 +75,6 @@ pub fn Plan.shape(self, scale: Length = 1) -> Shape {
   shape
 }
 
-// Wraps any pose onto the shape, without listing the shape's poses.
-pub fn pose_on(shape: Shape, pose: Pose) -> Pose {
-  face = pose.cell.face.floor_mod(shape.face_count())
-  (x, y) = (pose.cell.x.floor_mod(shape.width(face)), pose.cell.y.floor_mod(shape.height(face)))
-  Pose { ..pose, cell: Cell { face, x, y } }
-}
-
 pub fn walk_slowly(shape: Shape, from: Pose, steps: Int) -> Pose? {
   var pose = from
   for _ in 0..steps.abs() {
@@ -67,8 +83,3 @@ pub fn walk_slowly(shape: Shape, from: Pose, steps: Int) -> Pose? {
 
   pose
 }
-
-pub fn on_box(face: BoxFace, x: Int, y: Int) -> Cell { Cell { face: face.number, x, y } }
-
-// A cell of a shape that has one face.
-pub fn at(x: Int, y: Int) -> Cell { Cell { face: 0, x, y } }

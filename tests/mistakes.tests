@@ -2,7 +2,7 @@ import gluedgrids { Cell, Goal, Patch, Pose, Shape, Surface, Window }
 import sim
 import tasks
 import ./helpers { Plan, at, pose_on }
-import ./terrains { SmallBudget, Terrain }
+import ./search_helpers { SmallBudget, Terrain }
 
 fn panics(call: concurrent fn()) -> Bool {
   sim.allow_panics(1)

@@ -1,5 +1,5 @@
 import gluedgrids { BoxFace, Edge, Place, Pose, Routes, Shape, Surface, Window }
-import ./helpers { Plan, all_poses, walk_slowly }
+import ./helpers { Plan, all_poses, mirrored, walk_slowly }
 
 // Each face's cells are lettered row by row, from a.
 fn lettered(shape: Shape) -> Surface<Char> {
@@ -21,7 +21,7 @@ test "the view turns with the walker" {
   sheet = Shape.sheet(3, 3)
   expect view(sheet, Pose(0, 1, 1, :north), 1) == "abc def ghi"
   expect view(sheet, Pose(0, 1, 1, :east), 1) == "cfi beh adg"
-  expect view(sheet, Pose { ..Pose(0, 1, 1, :north), is_mirrored: true }, 1) == "cba fed ihg"
+  expect view(sheet, mirrored(Pose(0, 1, 1, :north)), 1) == "cba fed ihg"
 }
 
 test "what's past an open edge is outside, and not ambiguous" {

@@ -1,6 +1,5 @@
 import gluedgrids { BoxFace, Direction, Edge, Joint, Pose, ResizeError, Shape, Surface }
-import ./helpers { at, layout }
-import ./terrains { all_cells }
+import ./helpers { all_cells, at, layout, mirrored }
 
 // Face 0 is a hall of 5 by 3, and face 1 is a tower of 3 by 8.
 fn hall_and_tower() -> Shape {
@@ -35,7 +34,7 @@ test "faces can be resized away from the seam between them" {
 test "a twisted band's seam grows with it" {
   var band = Shape.twisted_band(4, 3)
   band.resize(0, 6, 5)
-  expect band.walk(Pose(0, 0, 0, :east), 6) == Pose { ..Pose(0, 0, 4, :east), is_mirrored: true }
+  expect band.walk(Pose(0, 0, 0, :east), 6) == mirrored(Pose(0, 0, 4, :east))
   expect band.line(Pose(0, 0, 0, :east)).count() == 12
 }
 

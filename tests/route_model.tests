@@ -2,7 +2,7 @@
 
 import gluedgrids { Goal, Move, Pose, Surface }
 import ./helpers { Plan, all_poses }
-import ./terrains { SmallBudget, Terrain }
+import ./search_helpers { SmallBudget, Terrain }
 
 const preferred: [Move; 3] = [:forward, :right, :left]
 

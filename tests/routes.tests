@@ -1,5 +1,5 @@
 import gluedgrids { BoxFace, Cell, Cost, Goal, Pose, Route, Shape, Surface }
-import ./helpers { at, on_box }
+import ./helpers { at, mirrored, on_box }
 
 // Such as "RFF at 2".
 fn told(found: Route?) -> Text {
@@ -22,7 +22,7 @@ test "a route goes over a cube's top, or around its side if that's walled" {
 
 test "a walker can become mirrored on a twisted band, but not on a tube" {
   from = Pose(0, 0, 0, :east)
-  goal = Pose { ..from, is_mirrored: true }
+  goal = mirrored(from)
   expect told(Shape.twisted_band(4, 3).route(from, :pose(goal), _ => 1, turn_cost: 1))
     == "FFFFRFFL at 8"
 
@@ -83,10 +83,10 @@ fn told_among(walls: [Cell], shape: Shape, from: Pose, goal: Goal) -> Text {
 
 test "a walker that stands on a wall can turn there, but can't come back mirrored" {
   band = Shape.twisted_band(1_000_000_000, 1_000_000_000)
-  (from, north) = (Pose { ..Pose(0, 5, 5, :east), is_mirrored: true }, Pose(0, 5, 5, :north))
+  (from, north) = (mirrored(Pose(0, 5, 5, :east)), Pose(0, 5, 5, :north))
   walls = [at(5, 5)]
   expect told_among(walls, band, from, :pose(north)) == "no route"
-  expect told_among(walls, band, from, :pose(Pose { ..north, is_mirrored: true })) == "R at 0"
+  expect told_among(walls, band, from, :pose(mirrored(north))) == "R at 0"
   expect told_among(walls, band, from, :cell(at(5, 5))) == " at 0"
 }
 
@@ -126,7 +126,7 @@ test "an island can lie across a flipped joint" {
 
   found = band.route(Pose(0, 1, 0, :west), goal, is_wall => if is_wall { none } else { 1 })
   expect told(found) == "FF at 2"
-  expect found?.poses.last() == Pose { ..Pose(0, 39, 39, :west), is_mirrored: true }
+  expect found?.poses.last() == mirrored(Pose(0, 39, 39, :west))
 }
 
 // The wall shuts in 10,000 cells.

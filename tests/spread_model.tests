@@ -1,8 +1,8 @@
 // Compares spreads with a slow model, which is written from the rules alone.
 
 import gluedgrids { Cell, Direction, Pose, Reach, Surface }
-import ./helpers { Plan }
-import ./terrains { SmallBudget, Terrain, all_cells }
+import ./helpers { Plan, all_cells }
+import ./search_helpers { SmallBudget, Terrain }
 
 // The least total from one start to each cell, found by trying every step until none helps.
 fn totals_from(costs: Surface<Int?>, start: Cell) -> Map<Cell, i128> {

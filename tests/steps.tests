@@ -1,4 +1,5 @@
 import gluedgrids { Direction, Edge, Joint, Pose, Shape }
+import ./helpers { mirrored }
 
 // Two faces of 4 by 4, with the first one's east edge glued to a side of the second.
 fn pair(side: Direction, joint: Joint) -> Shape {
@@ -28,8 +29,6 @@ test "a plain joint turns the heading to suit the next face" {
   expect pair(:east, :plain).step(from) == Pose(1, 3, 2, :west)
   expect pair(:south, :plain).step(from) == Pose(1, 1, 3, :north)
 }
-
-fn mirrored(pose: Pose) -> Pose { Pose { ..pose, is_mirrored: true } }
 
 test "a flipped joint meets the other end of the edge, and mirrors the walker" {
   from = Pose(0, 3, 1, :east)

@@ -1,4 +1,6 @@
-import gluedgrids { Cell, Shape, Surface }
+// What the tests of spreads and routes share. The others only need helpers.tests.
+
+import gluedgrids { Shape, Surface }
 import random
 
 // Most costs are small and alike, so that there are many ties.
@@ -18,9 +20,3 @@ pub fn Terrain.costs(self, shape: Shape, seed: u32) -> Surface<Int?> {
 }
 
 pub type SmallBudget = Int where 0 <= it <= 12
-
-pub fn all_cells(shape: Shape) -> List<Cell> {
-  var cells = List<Cell>()
-  shape.each_cell(cell => cells.push(cell))
-  cells
-}
