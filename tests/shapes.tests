@@ -1,3 +1,5 @@
+import gluedgrids { Cell, Edge, GlueError, Seam, Shape }
+
 // Face 0 is 3 wide and 2 high, and face 1 is 2 wide and 3 high.
 fn two_faces() -> Shape {
   var shape = Shape.new()

@@ -1,3 +1,5 @@
+import gluedgrids { Patch, TextError, Window }
+
 const window = Window { left: -1, top: 5, right: 1, bottom: 6 }
 
 test "each place in the window has its own item" {
