@@ -2,7 +2,7 @@
 
 import gluedgrids { Cell, Direction, Edge, Goal, Joint, Pose, Shape, Surface }
 import random
-import ./helpers { Plan, all_cells, all_poses, mirrored }
+import ./helpers { Plan, all_cells, all_poses, mirrored, pose_on }
 import ./search_helpers { Terrain }
 
 // A shape that's been cut up and glued back, and where each pose of the whole one is on it.
@@ -10,12 +10,15 @@ data Cut { shape: Shape, poses: Map<Pose, Pose> }
 
 fn Cut.cell(self, whole: Cell) -> Cell { @poses[Pose { cell: whole }].cell }
 
-fn expect_same_searches(costs: Surface<Int?>, cut: Cut, seed: u32) {
-  (cells, poses) = (all_cells(costs.shape), all_poses(costs.shape))
-  var cut_costs = Surface<Int?>.filled(cut.shape, none), rng = random.new(seed)
+// A spread's starts, and the two ends of a route for each turn cost.
+data Searches { starts: [Pose; 3], ends: [(Pose, Pose); 3] }
+
+fn expect_same_searches(costs: Surface<Int?>, cut: Cut, searches: Searches) {
+  cells = all_cells(costs.shape)
+  var cut_costs = Surface<Int?>.filled(cut.shape, none)
   for cell in cells { cut_costs.set(cut.cell(cell), costs.at(cell)) }
 
-  starts = List.filled_by(3, _ => cells[rng.below(cells.size)])
+  starts = searches.starts.map(start => pose_on(costs.shape, start).cell)
   spread = costs.spread(starts, cost => cost)
   cut_spread = cut_costs.spread(starts.map(start => cut.cell(start)), cost => cost)
   for cell in cells {
@@ -23,8 +26,9 @@ fn expect_same_searches(costs: Surface<Int?>, cut: Cut, seed: u32) {
     expect reach?.total == cut_reach?.total and reach?.nearest == cut_reach?.nearest
   }
 
-  for turn_cost in [0, 1, 3] {
-    (from, to) = (poses[rng.below(poses.size)], poses[rng.below(poses.size)])
+  for index, turn_cost in [0, 1, 3] {
+    (start, end) = searches.ends[index]
+    (from, to) = (pose_on(costs.shape, start), pose_on(costs.shape, end))
     goals: [(Goal, Goal); 2] = [
       (:cell(to.cell), :cell(cut.cell(to.cell))),
       (:pose(to), :pose(cut.poses[to])),
@@ -60,7 +64,11 @@ fn cut_in_two(whole: Shape, column: Int) -> Cut {
   Cut { shape, poses }
 }
 
-test "cutting a face in two changes no total, nearest start or move" (seed: u32, terrain: Terrain) {
+test "cutting a face in two changes no total, nearest start or move" (
+  seed: u32,
+  terrain: Terrain,
+  searches: Searches,
+) {
   whole = each(
     Shape.sheet(5, 4),
     Shape.tube(5, 4),
@@ -69,7 +77,7 @@ test "cutting a face in two changes no total, nearest start or move" (seed: u32,
     Shape.klein_bottle(5, 4),
   )
 
-  expect_same_searches(terrain.costs(whole, seed), cut_in_two(whole, each(1..5)), seed)
+  expect_same_searches(terrain.costs(whole, seed), cut_in_two(whole, each(1..5)), searches)
 }
 
 // Makes a face of each cell. Each is turned at random, and may be turned over.
@@ -103,7 +111,7 @@ fn dice(whole: Shape, seed: u32) -> Cut {
   Cut { shape, poses }
 }
 
-test "nor does cutting any shape into single cells" (plan: Plan, seed: u32) {
+test "nor does cutting any shape into single cells" (plan: Plan, seed: u32, searches: Searches) {
   whole = each(plan.shape(), Shape.box(2, 3, 1))
-  expect_same_searches(each(Terrain.all).costs(whole, seed), dice(whole, seed), seed)
+  expect_same_searches(each(Terrain.all).costs(whole, seed), dice(whole, seed), searches)
 }

@@ -1,5 +1,5 @@
 import gluedgrids { BoxFace, Edge, Place, Pose, Routes, Shape, Surface, Window }
-import ./helpers { Plan, all_poses, mirrored, walk_slowly }
+import ./helpers { Plan, all_poses, mirrored, pose_on, walk_slowly }
 
 // Each face's cells are lettered row by row, from a.
 fn lettered(shape: Shape) -> Surface<Char> {
@@ -122,10 +122,9 @@ fn locate_slowly(shape: Shape, center: Pose, across: Int, down: Int) -> Place {
   :at(first else return :outside)
 }
 
-test "a neighborhood has what the two routes find, on any shape" (plan: Plan, pick: u16) {
+test "a neighborhood has what the two routes find, on any shape" (plan: Plan, pick: Pose) {
   shape = plan.shape()
-  poses = all_poses(shape)
-  center = poses[Int(pick) % poses.size]
+  center = pose_on(shape, pick)
   window = Window { left: -5, top: -3, right: 4, bottom: 6 }
   places = shape.neighborhood(center, window)
   samples = Surface.filled_by(shape, cell => cell).cut_out(center, window)

@@ -1,7 +1,7 @@
 // Compares routes with a slow model, which is written from the rules alone.
 
 import gluedgrids { Goal, Move, Pose, Surface }
-import ./helpers { Plan, all_poses }
+import ./helpers { Plan, all_poses, pose_on }
 import ./search_helpers { SmallBudget, Terrain }
 
 const preferred: [Move; 3] = [:forward, :right, :left]
@@ -48,19 +48,22 @@ fn best_routes(costs: Surface<Int?>, turn_cost: Int, goal: Goal) -> Map<Pose, Sc
   best
 }
 
-type Picks = [u8; 6]
-
-test "a route agrees with the model" (plan: Plan, seed: u32, picks: Picks, small: SmallBudget) {
+test "a route agrees with the model" (
+  plan: Plan,
+  seed: u32,
+  starts: [Pose; 6],
+  finish: Pose,
+  small: SmallBudget,
+) {
   shape = plan.shape()
   costs = each(Terrain.all).costs(shape, seed)
   turn_cost = each(0, 1, 3, Int.max_value() / 2)
-  poses = all_poses(shape)
-  end = poses[seed % poses.size]
+  end = pose_on(shape, finish)
   goal = each(Goal.cell(end.cell), Goal.pose(end))
   best = best_routes(costs, turn_cost, goal)
 
-  for pick in picks {
-    from = poses[Int(pick) % poses.size]
+  for start in starts {
+    from = pose_on(shape, start)
     for budget in [Int(small), Int.max_value()] {
       found = shape.route(from, goal, cell => costs.at(cell), turn_cost, budget)
       expect costs.route(from, goal, cost => cost, turn_cost, budget) == found

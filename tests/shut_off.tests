@@ -2,7 +2,7 @@
 // and everything happens at their faces' corners, among the seams and the open edges.
 
 import gluedgrids { Cell, Cost, Direction, Goal, Pose, Shape }
-import ./helpers { Plan }
+import ./helpers { Plan, pose_on }
 
 const huge = 1_000_000_000
 
@@ -14,12 +14,13 @@ fn cost_among(walls: [Cell], shape: Shape, cell: Cell) -> Cost? {
   if walls.has(cell) { none } else { 1 }
 }
 
-// Wraps any pose to within 3 cells of a corner of its face.
+// Puts a drawn pose within 3 cells of a corner of its face. A negative x or y wraps to the far
+// side.
 fn by_corner(shape: Shape, pose: Pose) -> Pose {
-  face = pose.cell.face.floor_mod(shape.face_count())
-  x = (pose.cell.x % 3).floor_mod(shape.width(face))
-  y = (pose.cell.y % 3).floor_mod(shape.height(face))
-  Pose { ..pose, cell: Cell { face, x, y } }
+  pose_on(shape, Pose {
+    ..pose,
+    cell: Cell { ..pose.cell, x: pose.cell.x % 3, y: pose.cell.y % 3 },
+  })
 }
 
 test "a route to a wall is answered nearby, wherever the walker is" (plan: Plan, a: Pose, b: Pose) {

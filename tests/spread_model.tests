@@ -1,7 +1,7 @@
 // Compares spreads with a slow model, which is written from the rules alone.
 
 import gluedgrids { Cell, Direction, Pose, Reach, Surface }
-import ./helpers { Plan, all_cells }
+import ./helpers { Plan, all_cells, pose_on }
 import ./search_helpers { SmallBudget, Terrain }
 
 // The least total from one start to each cell, found by trying every step until none helps.
@@ -40,14 +40,14 @@ fn model_reach(costs: Surface<Int?>, tables: [Map<Cell, i128>], cell: Cell, budg
   Reach { total: Int(total), nearest, way_back }
 }
 
-type Picks = List<u8> where it.size <= 5
+type FewPoses = List<Pose> where it.size <= 5
 
-test "a spread agrees with the model" (plan: Plan, seed: u32, picks: Picks, small: SmallBudget) {
+test "a spread agrees with the model" (plan: Plan, seed: u32, picks: FewPoses, small: SmallBudget) {
   shape = plan.shape(scale: each(1, 2))
   costs = each(Terrain.all).costs(shape, seed)
   budget = each(small, Int.max_value())
   cells = all_cells(shape)
-  starts = picks.map(pick => cells[Int(pick) % cells.size])
+  starts = picks.map(pick => pose_on(shape, pick).cell)
 
   spread = shape.spread(starts, cell => costs.at(cell), budget)
 

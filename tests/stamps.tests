@@ -1,5 +1,5 @@
 import gluedgrids { BoxFace, Cell, Misfit, MisfitReason, Patch, Pose, Shape, Surface, Window }
-import ./helpers { Plan, all_poses, pose_on }
+import ./helpers { Plan, pose_on }
 
 fn pattern(text: Str) -> Patch<Char?> {
   Patch<Char?>.from_text(text, symbol => if symbol == '.' { none } else { symbol })
@@ -79,13 +79,12 @@ test "a lossy stamp over a corner paints all but the item that's past it" {
 
 test "every item is painted or reported, and nothing else changes" (
   plan: Plan,
-  pick: u16,
+  pick: Pose,
   is_solid: [Bool; 20],
 ) {
   shape = plan.shape()
-  poses = all_poses(shape)
   window = Window { left: -2, top: -1, right: 2, bottom: 2 }
-  check_stamps(shape, poses[Int(pick) % poses.size], window, is_solid)
+  check_stamps(shape, pose_on(shape, pick), window, is_solid)
 }
 
 test "the same is true of a wide pattern that's far from the walker" (

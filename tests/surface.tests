@@ -1,5 +1,5 @@
-import gluedgrids { Cell, Edge, Shape, Surface }
-import ./helpers { Plan, at }
+import gluedgrids { Cell, Edge, Pose, Shape, Surface }
+import ./helpers { Plan, at, pose_on }
 
 test "a cell that isn't on the shape has no value" {
   surface = Surface.filled(Shape.sheet(3, 2), 7)
@@ -24,13 +24,12 @@ test "a value that owns memory is changed in place" {
   expect surface.at(Cell { ..cell, x: 0 }).is_empty()
 }
 
-test "a surface behaves like a Map from its cells" (plan: Plan, writes: [(u8, Int)]) {
+test "a surface behaves like a Map from its cells" (plan: Plan, writes: [(Pose, Int)]) {
   shape = plan.shape()
   var surface = Surface.filled_by(shape, cell => "{cell}"), model = Map<Cell, Text>()
   shape.each_cell(cell => { model[cell] = "{cell}" })
-  cells = model.keys()
   for (pick, value) in writes {
-    cell = cells[Int(pick) % cells.size]
+    cell = pose_on(shape, pick).cell
     surface.set(cell, "{value}")
     model[cell] = "{value}"
   }
