@@ -1,6 +1,6 @@
 // What the tests of spreads and routes share. The others only need helpers.tests.
 
-import gluedgrids { Shape, Surface }
+import gluedgrids { Route, Shape, Surface }
 import random
 
 // Most costs are small and alike, so that there are many ties.
@@ -20,3 +20,10 @@ pub fn Terrain.costs(self, shape: Shape, seed: u32) -> Surface<Int?> {
 }
 
 pub type SmallBudget = Int where 0 <= it <= 12
+
+// A route's moves and total, such as "RFF at 2".
+pub fn told(found: Route?) -> Text {
+  route = found else return "no route"
+  letters = route.moves.map(move => move.name[..1].upper_ascii())
+  "{letters.join("")} at {route.total}"
+}
