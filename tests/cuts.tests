@@ -111,7 +111,11 @@ fn dice(whole: Shape, seed: u32) -> Cut {
   Cut { shape, poses }
 }
 
-test "nor does cutting any shape into single cells" (plan: Plan, seed: u32, searches: Searches) {
+test "cutting any shape into single cells changes no total, nearest start or move" (
+  plan: Plan,
+  seed: u32,
+  searches: Searches,
+) {
   whole = each(plan.shape(), Shape.box(2, 3, 1))
   expect_same_searches(each(Terrain.all).costs(whole, seed), dice(whole, seed), searches)
 }

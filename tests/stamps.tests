@@ -87,7 +87,7 @@ test "every item is painted or reported, and nothing else changes" (
   check_stamps(shape, pose_on(shape, pick), window, is_solid)
 }
 
-test "the same is true of a wide pattern that's far from the walker" (
+test "every item of a wide, far pattern is painted or reported, and nothing else changes" (
   plan: Plan,
   pick: Pose,
   left: i8,
