@@ -19,8 +19,7 @@ fn route_among(walls: [Cell], shape: Shape, from: Pose, goal: Goal, turn_cost: I
   }, turn_cost)
 }
 
-// Puts a drawn pose within 3 cells of a corner of its face. A negative x or y wraps to the far
-// side.
+// Puts a drawn pose within 3 cells of any corner of its face, since a negative x or y wraps around.
 fn by_corner(shape: Shape, pose: Pose) -> Pose {
   pose_on(shape, Pose {
     ..pose,
