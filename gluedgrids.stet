@@ -30,7 +30,7 @@ pub type Window = patch.Window
 pub type TextError = patch.TextError
 
 pub type Place = shape.Place
-pub type Routes = shape.Routes
+pub type Routes = shape.Routes  // An ambiguous place's two ends, which are unrelated to `Route`.
 pub type Sample<T: Owned> = surface.Sample<T>
 pub type Misfit = surface.Misfit
 pub type MisfitReason = surface.MisfitReason

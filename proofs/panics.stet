@@ -3,8 +3,6 @@
 
 part of proved
 
-const most_items = 1 << 56  // No List can be longer.
-
 pub fn build_anything(
   edit shape: Shape,
   face: Int,
@@ -38,8 +36,9 @@ pub fn ask_about_anything<T: Owned + Copy>(
 
 pub fn look_through_any_window<T: Owned + Copy>(surface: Surface<T>, center: Pose, window: Window) {
   require surface.shape.has(center.cell)
-  require window.right - window.left < most_items and window.bottom - window.top < most_items
-  require (window.right - window.left + 1) * (window.bottom - window.top + 1) <= most_items
+  require window.right - window.left < Size.largest()
+    and window.bottom - window.top < Size.largest()
+  require (window.right - window.left + 1) * (window.bottom - window.top + 1) <= Size.largest()
 
   claim never panics
 
@@ -49,7 +48,7 @@ pub fn look_through_any_window<T: Owned + Copy>(surface: Surface<T>, center: Pos
 
 pub fn fill_any_shape<T: Owned + Copy>(shape: Shape, value: T) {
   require every face in 0..shape.face_count() {
-    shape.width(face) * shape.height(face) <= most_items
+    shape.width(face) * shape.height(face) <= Size.largest()
   }
 
   claim never panics

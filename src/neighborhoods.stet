@@ -4,10 +4,11 @@
 part of shape
 
 // What lies at an offset from a walker. The pose in `at` faces up in the flat view, so it says how
-// the face there is turned or mirrored. `outside` is where both routes cross an open edge.
+// the face there is turned or mirrored. `outside` is where both paths cross an open edge.
 pub type Place = at(Pose) | outside | ambiguous(Routes)
 
-// Where the two routes to an offset end. One that crosses an open edge ends at none.
+// Where the two paths to an offset end. One that crosses an open edge ends at none. Despite its
+// name, this has nothing to do with a `Route`, which is what a search finds.
 pub data Routes { across_then_down: Pose?, down_then_across: Pose? }
 
 // Goes across and then down, and also down and then across. The place is ambiguous unless both end
@@ -20,16 +21,16 @@ pub fn Shape.locate(self, center: Pose, across: Int, down: Int) -> Place {
   claim never panics
   claim terminates
 
-  // Most offsets stay on the walker's face, where the routes can't disagree.
+  // Most offsets stay on the walker's face, where the paths can't disagree.
   if @on_same_face(center, across, down) is some(pose) { return :at(pose) }
 
-  routes = Routes {
+  ends = Routes {
     across_then_down: @across_then_down(center, across, down),
     down_then_across: @down_then_across(center, across, down),
   }
 
-  if routes.across_then_down != routes.down_then_across { return :ambiguous(routes) }
-  if routes.across_then_down is some(pose) { :at(pose) } else { :outside }
+  if ends.across_then_down != ends.down_then_across { return :ambiguous(ends) }
+  if ends.across_then_down is some(pose) { :at(pose) } else { :outside }
 }
 
 // Locates every offset in the window.
@@ -108,8 +109,8 @@ pub spec fn is_right_place(
   match place {
     :at(pose) => first == pose and second == pose
     :outside => first is none and second is none
-    :ambiguous(routes) =>
-      first != second and routes.across_then_down == first and routes.down_then_across == second
+    :ambiguous(ends) =>
+      first != second and ends.across_then_down == first and ends.down_then_across == second
   }
 }
 

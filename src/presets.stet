@@ -62,10 +62,6 @@ spec fn seam_to(side: Direction, joint: Joint?) -> Seam? {
   Seam { other: Edge(0, side), joint: try joint }
 }
 
-spec fn has_size(shape: Shape, face: Int, width: Int, height: Int) -> Bool {
-  shape.has_face(face) and shape.width(face) == width and shape.height(face) == height
-}
-
 // The faces of a box or a cube. Seen from outside, they unfold like this, with north up on each:
 //
 //           top
@@ -123,22 +119,23 @@ pub spec fn is_box(shape: Shape, width: Int, height: Int, depth: Int) -> Bool {
     and has_size(shape, BoxFace.left.number, depth, height)
     and has_size(shape, BoxFace.top.number, width, depth)
     and has_size(shape, BoxFace.bottom.number, width, depth)
-    and is_wall(shape, :front, next: :right, top_side: :south, bottom_side: :north)
-    and is_wall(shape, :right, next: :back, top_side: :east, bottom_side: :east)
-    and is_wall(shape, :back, next: :left, top_side: :north, bottom_side: :south)
-    and is_wall(shape, :left, next: :front, top_side: :west, bottom_side: :west)
+    and is_taped_in_ring(shape, :front, next: :right, top_side: :south, bottom_side: :north)
+    and is_taped_in_ring(shape, :right, next: :back, top_side: :east, bottom_side: :east)
+    and is_taped_in_ring(shape, :back, next: :left, top_side: :north, bottom_side: :south)
+    and is_taped_in_ring(shape, :left, next: :front, top_side: :west, bottom_side: :west)
 }
 
-spec fn is_wall(
+// The front, right, back and left make a ring. This one meets the next, the top and the bottom.
+spec fn is_taped_in_ring(
   shape: Shape,
-  wall: BoxFace,
+  face: BoxFace,
   next: BoxFace,
   top_side: Direction,
   bottom_side: Direction,
 ) -> Bool {
-  is_taped(shape, Edge(wall.number, :east), Edge(next.number, :west))
-    and is_taped(shape, Edge(wall.number, :north), Edge(BoxFace.top.number, top_side))
-    and is_taped(shape, Edge(wall.number, :south), Edge(BoxFace.bottom.number, bottom_side))
+  is_taped(shape, Edge(face.number, :east), Edge(next.number, :west))
+    and is_taped(shape, Edge(face.number, :north), Edge(BoxFace.top.number, top_side))
+    and is_taped(shape, Edge(face.number, :south), Edge(BoxFace.bottom.number, bottom_side))
 }
 
 spec fn is_taped(shape: Shape, a: Edge, b: Edge) -> Bool {

@@ -2,12 +2,10 @@
 
 part of shape
 
-const most_moves = 1 << 56  // No Size is larger.
-
 spec fn Trip.onward(self, cost_of: fn(Cell) -> Cost?, visit: Visit, move: Move) -> Visit? {
   Played { pose, cost } = try @played(cost_of, visit.pose, move)
   Effort { total, moves } = visit.effort
-  if total + cost > @budget or moves == most_moves { return none }
+  if total + cost > @budget or moves == Size.largest() { return none }
   Visit { pose, effort: Effort { total: total + cost, moves: moves + 1 } }
 }
 

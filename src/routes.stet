@@ -99,7 +99,7 @@ fn Trip.start(self) -> Visit { Visit { pose: @from, effort: Effort { total: 0, m
 
 // Returns none if an open edge, a wall or the budget rules the move out.
 fn Trip.after(self, visit: Visit, move: Move, cost_of: pure fn(Cell) -> Cost?) -> Visit? {
-  proved require @shape.has(visit.pose.cell) and visit.effort.moves < most_moves
+  proved require @shape.has(visit.pose.cell) and visit.effort.moves < Size.largest()
 
   claim result == @onward(cost_of, visit, move)
 
@@ -175,7 +175,7 @@ fn Trip.queue_moves(
   cost_of: pure fn(Cell) -> Cost?,
   edit waiting: Waiting,
 ) {
-  proved require @shape.has(visit.pose.cell) and visit.effort.moves < most_moves
+  proved require @shape.has(visit.pose.cell) and visit.effort.moves < Size.largest()
 
   claim every next: Visit {
     is_next = any move: Move { @onward(cost_of, visit, move) == next }
@@ -318,7 +318,7 @@ fn Trip.first_move(
   visits: Set<Visit>,
   cost_of: pure fn(Cell) -> Cost?,
 ) -> (Move, Visit)? {
-  proved require @shape.has(visit.pose.cell) and visit.effort.moves < most_moves
+  proved require @shape.has(visit.pose.cell) and visit.effort.moves < Size.largest()
 
   spec chosen = @chosen(cost_of, visits, visit)
   claim (result is not none) == @is_marked_move(cost_of, visits, visit, chosen)

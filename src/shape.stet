@@ -76,10 +76,12 @@ pub type Shape { faces: List<Face> }
 // Each face is still there, with the size that it had.
 pub spec fn keeps_faces(before: Shape, after: Shape) -> Bool {
   every face in 0..before.face_count() {
-    after.has_face(face)
-      and after.width(face) == before.width(face)
-      and after.height(face) == before.height(face)
+    has_size(after, face, before.width(face), before.height(face))
   }
+}
+
+spec fn has_size(shape: Shape, face: Int, width: Int, height: Int) -> Bool {
+  shape.has_face(face) and shape.width(face) == width and shape.height(face) == height
 }
 
 // The seam leads to a different edge of the same length, whose own seam leads back. So no third

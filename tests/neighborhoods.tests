@@ -86,16 +86,16 @@ test "the place past a pillow's corner is the walker's own cell" {
   expect pillow.locate(Pose(first, 0, 0, :north), -1, -1) == :at(Pose(first, 0, 0, :south))
 }
 
-test "routes that reach one cell with different headings disagree" {
+test "paths that reach one cell with different headings disagree" {
   // Three of the one cell's corners meet at a point, as three faces do on a cube.
   var shape = Shape.sheet(1, 1)
   shape.glue(Edge(0, :north), Edge(0, :west))
   shape.glue(Edge(0, :south), Edge(0, :east), :flipped)
-  :ambiguous(routes) = shape.locate(Pose(0, 0, 0), 1, 1) else panic("the routes agreed")
-  expect routes.across_then_down?.cell == routes.down_then_across?.cell
+  :ambiguous(ends) = shape.locate(Pose(0, 0, 0), 1, 1) else panic("the paths agreed")
+  expect ends.across_then_down?.cell == ends.down_then_across?.cell
 }
 
-test "routes disagree if only one of them falls off" {
+test "paths disagree if only one of them falls off" {
   var ell = Shape.new()
   (corner, upper, right) = (ell.add_face(1, 1), ell.add_face(1, 1), ell.add_face(1, 1))
   ell.glue(Edge(corner, :north), Edge(upper, :south))
@@ -104,7 +104,7 @@ test "routes disagree if only one of them falls off" {
     == :ambiguous(Routes { across_then_down: none, down_then_across: Pose(right, 0, 0) })
 }
 
-// Follows each route as a person would, turning only at its start, its bend and its end.
+// Follows each path as a person would, turning only at its start, its bend and its end.
 fn locate_slowly(shape: Shape, center: Pose, across: Int, down: Int) -> Place {
   var first: Pose? = none, second: Pose? = none
   if walk_slowly(shape, center.turned_right(), across) is some(bend) {
@@ -122,7 +122,7 @@ fn locate_slowly(shape: Shape, center: Pose, across: Int, down: Int) -> Place {
   :at(first else return :outside)
 }
 
-test "a neighborhood has what the two routes find, on any shape" (plan: Plan, pick: Pose) {
+test "a neighborhood has what the two paths find, on any shape" (plan: Plan, pick: Pose) {
   shape = plan.shape()
   center = pose_on(shape, pick)
   window = Window { left: -5, top: -3, right: 4, bottom: 6 }
