@@ -1,30 +1,22 @@
-// A shape's searches, with each cell's cost taken from its value.
+// What the two searches share. They're in spreads.stet and routes.stet, and a surface's forms of
+// them are in surface_searches.stet.
 
-part of surface
+part of shape
 
-// See `Shape.spread`.
-pub fn Surface.spread(
-  self,
-  starts: [Cell],
-  cost_of: pure fn(T) -> Cost?,
-  budget: Total = Int.max_value(),
-) -> Spread {
-  spec question = Spreading { shape: @shape, starts, budget }
-  claim question.is_answer(cell => cost_of(try @get(cell)), result)
+// What it costs to step into a cell. Where a search asks for one, none is a wall.
+pub type Cost = Int where it >= 1
 
-  @shape.spread(starts, cell => cost_of(try @get(cell)), budget)
-}
+// A sum of costs, or a limit on one.
+pub type Total = Int where it >= 0
 
-// See `Shape.route`.
-pub fn Surface.route(
-  self,
-  from: Pose,
-  goal: Goal,
-  cost_of: pure fn(T) -> Cost?,
-  turn_cost: Total = 0,
-  budget: Total = Int.max_value(),
-) -> Route? {
-  require @shape.has(from.cell) and @shape.has(goal.on_cell())
+// A start isn't paid for, but asking for its cost makes one that's below 1 panic in every search.
+fn check_cost(start: Cell, cost_of: pure fn(Cell) -> Cost?) { _ = cost_of(start) }
 
-  @shape.route(from, goal, cell => cost_of(try @get(cell)), turn_cost, budget)
+// An importer's release would refuse `step` in a search, since it takes a claim to meet its
+// `require`.
+fn Shape.search_step(self, from: Pose) -> Pose? {
+  proved require @has(from.cell)
+
+  if not @has(from.cell) { unreachable() }
+  @step(from)
 }

@@ -1,11 +1,12 @@
 // Faces, and the seams that join their edges. A Shape holds no values, so several surfaces can be
 // made from one.
 
-part each_cell, steps, lines, neighborhoods, presets, spreads, spread_rules, routes, route_rules
-part route_proofs, floods
+part each_cell, presets, steps, lines, neighborhoods, searches
+part spreads, spread_rules
+part routes, route_floods, route_rules, route_proofs
 
-import ./efforts { Effort, Efforts, Visit, Waiting }
-import ./offers { Offer, Offers, is_taken_before }
+import ./route_efforts { Effort, Efforts, Visit, Waiting }
+import ./spread_offers { Offer, Offers, is_taken_before }
 import ./patch { Patch, Window }
 import ./pose { Cell, Direction, Pose }
 import ./unreachable { unreachable }

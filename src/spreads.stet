@@ -2,12 +2,6 @@
 
 part of shape
 
-// What it costs to step into a cell. Where a search asks for one, none is a wall.
-pub type Cost = Int where it >= 1
-
-// A sum of costs, or a limit on one.
-pub type Total = Int where it >= 0
-
 // How a spread came to a cell. `nearest` is a position in its list of starts. `way_back` is the
 // heading whose step leads to the previous cell, and is none on a start.
 pub data Reach { total: Total, nearest: Size, way_back: Direction? }
@@ -72,9 +66,6 @@ pub fn Shape.spread(
   }
 }
 
-// A start isn't paid for, but asking for its cost makes one that's below 1 panic in every search.
-fn check_cost(start: Cell, cost_of: pure fn(Cell) -> Cost?) { _ = cost_of(start) }
-
 fn Shape.offer_neighbors(
   self,
   from: Offer,
@@ -108,13 +99,4 @@ fn Shape.offer_neighbors(
     reach = Reach { ..from.reach, total: from.reach.total + cost, way_back: to.heading.opposite }
     offers.push(Offer { cell: to.cell, reach })
   }
-}
-
-// An importer's release would refuse `step` in a search, since it takes a claim to meet its
-// `require`.
-fn Shape.search_step(self, from: Pose) -> Pose? {
-  proved require @has(from.cell)
-
-  if not @has(from.cell) { unreachable() }
-  @step(from)
 }
