@@ -143,3 +143,8 @@ pub proof fn ties_go_clockwise_from_north(
     way_is_matched(question, cost_of, spread, cell, Reach { ..reach, way_back: heading })
   }
 }
+
+// A function that takes a closure is only proved if something calls it. These costs may be any.
+pub fn spread_by_values(costs: Surface<Cost?>, starts: [Cell], budget: Total) -> Spread {
+  costs.spread(starts, cost => cost, budget)
+}

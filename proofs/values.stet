@@ -67,8 +67,3 @@ pub fn use_tiles(edit surface: Surface<Tile>, center: Pose, tile: Tile, pattern:
   _ = surface.stamp_lossy(center, pattern)
   _ = stamp_then_cut_out(edit surface, center, pattern)
 }
-
-// A function that takes a closure is only proved if something calls it. These costs may be any.
-pub fn spread_by_values(costs: Surface<Cost?>, starts: [Cell], budget: Total) -> Spread {
-  costs.spread(starts, cost => cost, budget)
-}

@@ -1,4 +1,4 @@
-// What each pass of the route search finds, and why that makes the best route. None of this runs.
+// Why the search in routes.stet keeps the rules in route_rules.stet. None of this runs.
 
 part of shape
 

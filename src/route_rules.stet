@@ -1,4 +1,5 @@
-// Says what a route has to be, in terms of ordinary steps and turns. None of this runs.
+// Says what a route has to be, for its claims. None of this runs. It's already in terms of ordinary
+// steps and turns, so routes need no file of laws in proofs/.
 
 part of shape
 

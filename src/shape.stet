@@ -2,13 +2,13 @@
 // made from one.
 
 part each_cell, presets, steps, lines, neighborhoods, searches
-part spreads, spread_rules
+part spreads, spread_rules, spread_proofs
 part routes, route_floods, route_rules, route_proofs
 
-import ./route_efforts { Effort, Efforts, Visit, Waiting }
-import ./spread_offers { Offer, Offers, is_taken_before }
 import ./patch { Patch, Window }
 import ./pose { Cell, Direction, Pose }
+import ./route_efforts { Effort, Efforts, Visit, Waiting }
+import ./spread_offers { Offer, Offers, is_taken_before }
 import ./unreachable { unreachable }
 
 // A number of cells along an edge.

@@ -1,6 +1,6 @@
 // A value for each cell of a shape.
 
-part stamps, overlays, surface_searches
+part stamps, stamp_rules, stamp_proofs, surface_searches
 
 import ./patch { Patch, Window, is_earlier, ranks_go_row_by_row }
 import ./pose { Cell, Pose }

@@ -1,4 +1,5 @@
-// Says what a stamp has to do, for its claims. None of this runs.
+// Says what a stamp has to do, for its claims. None of this runs. proofs/stamps.stet shows what a
+// user then sees.
 
 part of surface
 
@@ -72,33 +73,4 @@ spec fn are_row_by_row(misfits: [Misfit]) -> Bool {
       is_earlier(misfits[i].x, misfits[i].y, misfits[j].x, misfits[j].y)
     }
   }
-}
-
-// These describe a stamp that has been laid out for the first `done` places of its pattern.
-spec fn Overlay.has_first_values(self, done: Int, values: Map<Cell, T>) -> Bool {
-  window = @pattern.window()
-  has_cells = every cell: Cell {
-    values.has(cell) == any x: Int, y: Int { window.rank(x, y) < done and @target(x, y) == cell }
-  }
-
-  has_cells and every x: Int, y: Int {
-    if window.rank(x, y) < done and @own_cell(x, y) is some(cell) {
-      identical(values.get(cell), @item(x, y))
-    }
-  }
-}
-
-spec fn Overlay.has_first_misfits(self, done: Int, misfits: [Misfit]) -> Bool {
-  window = @pattern.window()
-  are_true = every misfit in misfits {
-    window.rank(misfit.x, misfit.y) < done and @problem(misfit.x, misfit.y) == misfit.reason
-  }
-
-  are_complete = every x: Int, y: Int {
-    if window.rank(x, y) < done and @problem(x, y) is some(reason) {
-      misfits.has(Misfit { x, y, reason })
-    }
-  }
-
-  are_true and are_complete and are_row_by_row(misfits)
 }
