@@ -58,18 +58,27 @@ spec fn Trip.is_surveying(
   @are_sound(cost_of, efforts) and are_found and is_none_lost and are_harder
 }
 
-// What the first pass leaves. It has only passed over visits that take the best effort or more.
-spec fn Trip.is_surveyed(self, cost_of: fn(Cell) -> Cost?, survey: Survey) -> Bool {
-  Survey { efforts, arrival } = survey
-  is_complete = every visit: Visit {
+// The first pass has only passed over visits that take as much effort as its arrival, or more. If
+// it hasn't arrived, it has passed over none.
+spec fn Trip.is_complete(
+  self,
+  cost_of: fn(Cell) -> Cost?,
+  efforts: Efforts,
+  arrival: Visit?,
+) -> Bool {
+  @are_sound(cost_of, efforts) and every visit: Visit {
     if @is_found(cost_of, efforts, visit) {
       is_covered(efforts, visit) or (arrival is some(end) and is_at_most(end.effort, visit.effort))
     }
   }
+}
 
-  @are_sound(cost_of, efforts)
-    and is_complete
-    and if arrival is some(end) { @is_done(end.pose) and @is_found(cost_of, efforts, end) }
+// What the first pass leaves.
+spec fn Trip.is_surveyed(self, cost_of: fn(Cell) -> Cost?, survey: Survey) -> Bool {
+  Survey { efforts, arrival } = survey
+  @is_complete(cost_of, efforts, arrival)
+    and @is_done(arrival.pose)
+    and @is_found(cost_of, efforts, arrival)
 }
 
 // A visit is marked if it's at the goal with the best effort, or leads to one that's marked.
@@ -144,6 +153,16 @@ spec fn Trip.chosen(self, cost_of: fn(Cell) -> Cost?, visits: Set<Visit>, visit:
   if @is_marked_move(cost_of, visits, visit, :right) { :right } else { :left }
 }
 
+proof fn walls_leave_no_route(trip: Trip, cost_of: fn(Cell) -> Cost?) {
+  require trip.must_enter_wall(cost_of)
+
+  claim trip.is_answer(cost_of, none)
+
+  prove every moves: [Move] { trip.price(cost_of, trip.from, moves) is none } by {
+    walls_are_out_of_reach(trip, cost_of, trip.from, moves)
+  }
+}
+
 proof fn walls_are_out_of_reach(trip: Trip, cost_of: fn(Cell) -> Cost?, pose: Pose, moves: [Move]) {
   require not trip.goal.needs_no_step(pose) and cost_of(trip.goal.on_cell()) is none
 
@@ -204,23 +223,45 @@ proof fn full_floods_have_no_way_in(
 proof fn arrival_is_easiest(
   trip: Trip,
   cost_of: fn(Cell) -> Cost?,
-  survey: Survey,
+  efforts: Efforts,
+  arrival: Visit?,
   visit: Visit,
   moves: [Move],
 ) {
-  require trip.is_surveyed(cost_of, survey) and trip.is_found(cost_of, survey.efforts, visit)
+  require trip.is_complete(cost_of, efforts, arrival) and trip.is_found(cost_of, efforts, visit)
 
   claim if trip.price(cost_of, visit.pose, moves) is some(price)
       and visit.effort.total + price <= trip.budget {
-    survey.arrival is some(end)
+    arrival is some(end)
       and (end.effort.total, end.effort.moves)
         <= (visit.effort.total + price, visit.effort.moves + moves.size)
   }
 
-  if survey.efforts.get(visit.pose) is some(effort) {
+  if efforts.get(visit.pose) is some(effort) {
     spec known = Visit { ..visit, effort }
     if moves.size > 0 and trip.onward(cost_of, known, moves[0]) is some(next) {
-      arrival_is_easiest(trip, cost_of, survey, next, moves[1..])
+      arrival_is_easiest(trip, cost_of, efforts, arrival, next, moves[1..])
+    }
+  }
+}
+
+// There's no route once either side has nowhere left to go: the flood, or the walker.
+proof fn dead_ends_leave_no_route(
+  trip: Trip,
+  cost_of: fn(Cell) -> Cost?,
+  efforts: Efforts,
+  flood: Flood,
+) {
+  require trip.is_flooding(cost_of, flood)
+  require trip.is_shut_off(flood) or trip.is_complete(cost_of, efforts, none)
+
+  claim trip.is_answer(cost_of, none)
+
+  prove every moves: [Move] { not trip.is_beaten_by(cost_of, none, moves) } by {
+    if trip.is_shut_off(flood) {
+      full_floods_have_no_way_in(trip, cost_of, flood, trip.from, moves)
+    } else {
+      arrival_is_easiest(trip, cost_of, efforts, none, trip.start(), moves)
     }
   }
 }
@@ -246,7 +287,7 @@ spec fn Trip.is_ready(
   visits: Set<Visit>,
 ) -> Bool {
   @is_surveyed(cost_of, survey)
-    and survey.arrival?.effort == best
+    and survey.arrival.effort == best
     and best.total <= @budget
     and @is_marked(cost_of, survey.efforts, best, visits)
 }
@@ -270,7 +311,7 @@ proof fn best_routes_are_marked(
     if survey.efforts.get(visit.pose) is some(effort) {
       spec known = Visit { ..visit, effort }
       if trip.onward(cost_of, known, moves[0]) is some(next) {
-        arrival_is_easiest(trip, cost_of, survey, next, moves[1..])
+        arrival_is_easiest(trip, cost_of, survey.efforts, survey.arrival, next, moves[1..])
         best_routes_are_marked(trip, cost_of, survey, best, visits, next, moves[1..])
       }
     }
@@ -342,6 +383,35 @@ proof fn following_wins_ties(
       following_wins_ties(trip, cost_of, survey, best, visits, next, moves[1..])
     }
   }
+}
+
+// After the first two passes, the third can begin, and the route that it makes is the right one.
+proof fn following_gives_the_answer(
+  trip: Trip,
+  cost_of: fn(Cell) -> Cost?,
+  survey: Survey,
+  best: Effort,
+  visits: Set<Visit>,
+) {
+  require trip.is_ready(cost_of, survey, best, visits)
+
+  spec start = trip.start()
+  spec followed = trip.followed(cost_of, visits, start, best.moves)
+  claim visits.has(start)
+  claim trip.price(cost_of, trip.from, followed) == best.total
+  claim every route: Route, moves: [Move] {
+    if route.moves == followed and route.total == best.total {
+      not trip.is_beaten_by(cost_of, route, moves)
+    }
+  } by {
+    arrival_is_easiest(trip, cost_of, survey.efforts, survey.arrival, start, moves)
+    if trip.is_best_from(cost_of, best, start, moves) {
+      following_wins_ties(trip, cost_of, survey, best, visits, start, moves)
+    }
+  }
+
+  start_is_marked(trip, cost_of, survey.efforts, best, visits, survey.arrival)
+  following_is_best(trip, cost_of, survey.efforts, best, visits, start, best.moves)
 }
 
 proof fn moves_can_be_undone(trip: Trip, cost_of: fn(Cell) -> Cost?, pose: Pose, move: Move) {

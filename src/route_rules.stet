@@ -3,6 +3,24 @@
 
 part of shape
 
+// The answer is a real route or none, and no list of moves beats it.
+spec fn is_right_route(
+  shape: Shape,
+  from: Pose,
+  goal: Goal,
+  cost_of: fn(Cell) -> Cost?,
+  turn_cost: Total,
+  budget: Total,
+  answer: Route?,
+) -> Bool {
+  Trip { shape, from, goal, turn_cost, budget }.is_answer(cost_of, answer)
+}
+
+spec fn Trip.is_answer(self, cost_of: fn(Cell) -> Cost?, answer: Route?) -> Bool {
+  (if answer is some(route) { @is_real(cost_of, route) })
+    and every moves: [Move] { not @is_beaten_by(cost_of, answer, moves) }
+}
+
 // Where a move leads, and what it costs.
 spec data Played { pose: Pose, cost: Total }
 

@@ -1,7 +1,8 @@
-// Cheapest routes for a walker that has to turn. The search has three passes:
-// 1. Go outward from the start, cheapest first, to learn the least effort for each pose.
-// 2. Go back from the goal, to mark the poses that are on some best route.
-// 3. Go forward through those, taking the first move that stays on one.
+// Cheapest routes for a walker that has to turn. A goal on a wall is refused at once. Otherwise the
+// search has three passes:
+// 1. `survey` goes outward from the start, cheapest first, to learn the least effort for each pose.
+// 2. `best_visits` goes back from the goal, to mark the poses that are on some best route.
+// 3. `follow` goes forward through those, taking the first move that stays on one.
 // The last two settle ties, which the first could only do by comparing whole routes. The first
 // gives up early if a flood from the goal shows that it's shut off.
 
@@ -29,44 +30,20 @@ pub fn Shape.route(
 ) -> Route? {
   require @has(from.cell) and @has(goal.on_cell())
 
-  spec question = Trip { shape: self, from, goal, turn_cost, budget }
-  claim if result is some(route) { question.is_real(cost_of, route) }
-  claim every moves: [Move] { not question.is_beaten_by(cost_of, result, moves) }
+  claim is_right_route(self, from, goal, cost_of, turn_cost, budget, result)
 
   check_cost(from.cell, cost_of)
-
-  // A search would have to try every cell in reach to find this out.
-  if not goal.needs_no_step(from) and cost_of(goal.on_cell()) is none {
-    prove every moves: [Move] { question.price(cost_of, from, moves) is none } by {
-      walls_are_out_of_reach(question, cost_of, from, moves)
-    }
-
-    return none
-  }
-
   trip = Trip { shape: self, from, goal, turn_cost, budget }
-  survey = try trip.survey(cost_of)
-  end = survey.arrival else {
-    prove every moves: [Move] { not trip.is_beaten_by(cost_of, none, moves) } by {
-      arrival_is_easiest(trip, cost_of, survey, trip.start(), moves)
-    }
-
+  if trip.must_enter_wall(cost_of) {
+    proof walls_leave_no_route(trip, cost_of)
     return none
   }
 
-  best = end.effort
+  survey = try trip.survey(cost_of)
+  best = survey.arrival.effort
   visits = trip.best_visits(survey.efforts, best, cost_of)
-  proof start_is_marked(trip, cost_of, survey.efforts, best, visits, end)
-  proof following_is_best(trip, cost_of, survey.efforts, best, visits, trip.start(), best.moves)
-  route = trip.follow(visits, best, cost_of)
-  prove every moves: [Move] { not trip.is_beaten_by(cost_of, route, moves) } by {
-    arrival_is_easiest(trip, cost_of, survey, trip.start(), moves)
-    if trip.is_best_from(cost_of, best, trip.start(), moves) {
-      following_wins_ties(trip, cost_of, survey, best, visits, trip.start(), moves)
-    }
-  }
-
-  route
+  proof following_gives_the_answer(trip, cost_of, survey, best, visits)
+  trip.follow(visits, best, cost_of)
 }
 
 // The cell where a route to this goal ends.
@@ -96,6 +73,12 @@ fn Goal.needs_no_step(self, from: Pose) -> Bool {
 data Trip { shape: read Shape, from: Pose, goal: Goal, turn_cost: Total, budget: Total }
 
 fn Trip.start(self) -> Visit { Visit { pose: @from, effort: Effort { total: 0, moves: 0 } } }
+
+// Whether the goal is on a wall that the walker would have to step into. A search would have to try
+// every cell in reach to find this out.
+fn Trip.must_enter_wall(self, cost_of: pure fn(Cell) -> Cost?) -> Bool {
+  not @goal.needs_no_step(@from) and cost_of(@goal.on_cell()) is none
+}
 
 // Returns none if an open edge, a wall or the budget rules the move out.
 fn Trip.after(self, visit: Visit, move: Move, cost_of: pure fn(Cell) -> Cost?) -> Visit? {
@@ -128,18 +111,17 @@ fn Trip.before(self, pose: Pose, move: Move) -> Pose? {
   }
 }
 
-// An easiest visit to the goal, if there is one, and the least effort for each pose that takes
-// less.
-data Survey { efforts: Efforts, arrival: Visit? }
+// An easiest visit to the goal, and the least effort for each pose that takes less.
+data Survey { efforts: Efforts, arrival: Visit }
 
-// Returns none if it finds that the goal is shut off from the walker.
+// Returns none if there's no route within the budget.
 fn Trip.survey(self, cost_of: pure fn(Cell) -> Cost?) -> Survey? {
   proved require @shape.has(@from.cell) and @shape.has(@goal.on_cell())
 
   claim if result is some(survey) {
     @is_surveyed(cost_of, survey)
   } else {
-    every moves: [Move] { @price(cost_of, @from, moves) is none }
+    @is_answer(cost_of, none)
   }
 
   var efforts = Efforts(), waiting = Waiting(), flood = @new_flood()
@@ -155,17 +137,12 @@ fn Trip.survey(self, cost_of: pure fn(Cell) -> Cost?) -> Survey? {
     // The two sides take turns, so the smaller one sets the time.
     if efforts.size % poses_per_flooded_cell == 0 {
       @widen(edit flood, cost_of)
-      if @is_shut_off(flood) {
-        prove every moves: [Move] { @price(cost_of, @from, moves) is none } by {
-          full_floods_have_no_way_in(self, cost_of, flood, @from, moves)
-        }
-
-        return none
-      }
+      if @is_shut_off(flood) { break }
     }
   }
 
-  Survey { efforts, arrival: none }
+  proof dead_ends_leave_no_route(self, cost_of, efforts, flood)
+  none
 }
 
 fn Trip.queue_moves(
