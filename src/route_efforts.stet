@@ -2,7 +2,6 @@
 
 import ./pose { Cell, Pose }
 import ./shape { Total }
-import ./unreachable { unreachable }
 
 // Every move adds to an effort, even a free turn.
 internal data Effort { total: Total, moves: Size }
@@ -51,7 +50,7 @@ internal inline fn Efforts.add_first(edit self, visit: Visit) -> Bool {
   edit efforts = @by_heading.get_or_insert((pose.cell, pose.is_mirrored), [none; 4])
   if efforts[Int(pose.heading)] is not none { return false }
   efforts[Int(pose.heading)] = visit.effort
-  @size = Size.of(@size + 1) else unreachable()
+  @size += 1
   true
 }
 

@@ -95,7 +95,7 @@ fn Trip.after(self, visit: Visit, move: Move, cost_of: pure fn(Cell) -> Cost?) -
   cost: Total = if move == :forward { try cost_of(pose.cell) } else { @turn_cost }
   Effort { total, moves } = visit.effort
   if cost > @budget - total { return none }
-  more_moves = Size.of(moves + 1) else unreachable()
+  more_moves = Size.of(moves + 1) else panic("a route has fewer moves than there are known poses")
   Visit { pose, effort: Effort { total: total + cost, moves: more_moves } }
 }
 
@@ -104,8 +104,7 @@ fn Trip.before(self, pose: Pose, move: Move) -> Pose? {
   proved require @shape.has(pose.cell)
 
   match move {
-    // This is `step_back`, in a form that an importer's release accepts.
-    :forward => (try @shape.search_step(pose.turned_around())).turned_around()
+    :forward => @shape.step_back(pose)
     :right => pose.turned_left()
     :left => pose.turned_right()
   }
@@ -279,7 +278,8 @@ fn Trip.follow(self, visits: Set<Visit>, best: Effort, cost_of: pure fn(Cell) ->
     invariant visits.has(visit) and visit.effort.moves == done
     invariant @are_poses_after(cost_of, moves, poses) and visit.pose == (poses.last() else @from)
 
-    (move, next) = @first_move(visit, visits, cost_of) else unreachable()
+    (move, next) =
+      @first_move(visit, visits, cost_of) else panic("a best route goes on to the goal")
     moves.push(move)
     poses.push(next.pose)
     visit = next

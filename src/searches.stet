@@ -17,6 +17,5 @@ fn check_cost(start: Cell, cost_of: pure fn(Cell) -> Cost?) { _ = cost_of(start)
 fn Shape.search_step(self, from: Pose) -> Pose? {
   proved require @has(from.cell)
 
-  if not @has(from.cell) { unreachable() }
   @step(from)
 }

@@ -9,7 +9,6 @@ import ./patch { Patch, Window }
 import ./pose { Cell, Direction, Pose }
 import ./route_efforts { Effort, Efforts, Visit, Waiting }
 import ./spread_offers { Offer, Offers, is_taken_before }
-import ./unreachable { unreachable }
 
 // A number of cells along an edge.
 pub type Length = Int where it >= 1
