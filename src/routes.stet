@@ -76,6 +76,7 @@ fn Trip.start(self) -> Visit { Visit { pose: @from, effort: Effort { total: 0, m
 
 // Whether the goal is on a wall that the walker would have to step into. A search would have to try
 // every cell in reach to find this out.
+// Release trick: this has no claim, so its caller uses a lemma. See RELEASE_TRICKS.md.
 fn Trip.must_enter_wall(self, cost_of: pure fn(Cell) -> Cost?) -> Bool {
   not @goal.needs_no_step(@from) and cost_of(@goal.on_cell()) is none
 }
@@ -95,6 +96,8 @@ fn Trip.after(self, visit: Visit, move: Move, cost_of: pure fn(Cell) -> Cost?) -
   cost: Total = if move == :forward { try cost_of(pose.cell) } else { @turn_cost }
   Effort { total, moves } = visit.effort
   if cost > @budget - total { return none }
+
+  // Release trick: a plain sum would have a guard. See RELEASE_TRICKS.md.
   more_moves = Size.of(moves + 1) else panic("a route has fewer moves than there are known poses")
   Visit { pose, effort: Effort { total: total + cost, moves: more_moves } }
 }

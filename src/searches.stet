@@ -12,8 +12,8 @@ pub type Total = Int where it >= 0
 // A start isn't paid for, but asking for its cost makes one that's below 1 panic in every search.
 fn check_cost(start: Cell, cost_of: pure fn(Cell) -> Cost?) { _ = cost_of(start) }
 
-// An importer's release would refuse `step` in a search, since it takes a claim to meet its
-// `require`.
+// Release trick: this is just `step`, but it keeps that one's `require` out of the functions that
+// take a closure. See RELEASE_TRICKS.md.
 fn Shape.search_step(self, from: Pose) -> Pose? {
   proved require @has(from.cell)
 

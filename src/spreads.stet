@@ -57,7 +57,7 @@ pub fn Shape.spread(
 
     offer = offers.pop() else return Spread { reached }
 
-    // Going by the size lets an importer's release see that this loop ends, without our claims.
+    // Release trick: going by the size shows that this loop ends. See RELEASE_TRICKS.md.
     known = reached.size
     _ = reached.position_or_insert(offer.cell, offer.reach)
     if reached.size > known {

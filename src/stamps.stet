@@ -116,6 +116,7 @@ fn Surface.paint<T: Owned + Copy>(edit self, values: Map<Cell, T>) {
       identical(@get(other), if is_done { values.get(other) } else { (old self).get(other) })
     }
 
+    // Release trick: `get` and a panic stand in for `at`. See RELEASE_TRICKS.md.
     edit place = @get(cell) else panic("a located cell is on the shape")
     place = value
   }

@@ -18,7 +18,7 @@ pub fn Shape.step_back(self, from: Pose) -> Pose? {
   (try @step(from.turned_around())).turned_around()
 }
 
-// With this in a type, an importer's release can see that a walk ends, without using our claims.
+// Release trick: this range shows that a walk ends. See RELEASE_TRICKS.md.
 type Room = Int where it >= 0
 
 // How many steps forward stay on the same face.

@@ -87,7 +87,7 @@ pub fn Surface.cut_out<T: Owned + Copy>(self, center: Pose, window: Window) -> P
 
   claim never panics except [patch.too_large]
 
-  // An importer's release would refuse `at` here, since it takes a claim to meet its `require`.
+  // Release trick: `get` and a panic stand in for `at`. See RELEASE_TRICKS.md.
   Patch<Sample<T>>.filled_by(window, (x, y) => match @shape.locate(center, x, y) {
     :at(pose) => :value(@get(pose.cell) else panic("a located cell is on the shape"))
     :outside => :outside

@@ -1,7 +1,6 @@
 #!/bin/sh
-# An importer's release checks this package's code again, for the importer's own types and without
-# the help of our claims. So it can refuse code that passes every check here. This releases each
-# program in importers/ and README.md as a user would, in a new project that has added the package.
+# Releases each program in importers/ and README.md as a user would, in a new project that has added
+# the package. That can refuse code which passes every other check, as RELEASE_TRICKS.md explains.
 set -eu
 
 package=$(pwd)
