@@ -50,7 +50,7 @@ internal inline fn Efforts.add_first(edit self, visit: Visit) -> Bool {
   edit efforts = @by_heading.get_or_insert((pose.cell, pose.is_mirrored), [none; 4])
   if efforts[Int(pose.heading)] is not none { return false }
   efforts[Int(pose.heading)] = visit.effort
-  @size += 1
+  @size = Size.of(@size + 1) else panic("memory runs out before the count of poses does")
   true
 }
 
