@@ -1,11 +1,32 @@
 # gluedgrids
 
-Rectangular grids joined edge to edge into cubes, tubes, twisted bands or surfaces of your own,
-with steps and neighborhoods that turn correctly across every seam, and searches for distances and
-cheapest routes.
+gluedgrids is a Stet package for games and simulations whose map isn't one flat grid. It joins
+rectangular grids edge to edge, into a cube, a tube, a twisted band or a shape of your own, and
+stores a value in each cell.
 
-Add it to a Stet project with `stet add PATH_TO_THIS_FOLDER local/gluedgrids`.
+The hard part of such a map is its seams. A planet that's mapped onto a cube has six flat faces, and
+their directions disagree where they meet. If you walk north off the front and on across the top,
+you come down the back heading south, with your column counted from the other side. And only three
+faces meet at a corner, where a flat map would have four, so a cell that's diagonally past a corner
+has no single place.
 
+The package handles that for you. It carries a walker's position and heading across every seam,
+walks straight lines, stamps patterns, cuts out flat views, and finds distances and cheapest routes.
+Where no single flat answer exists, it says so.
+
+The rules for gluing, stepping, viewing, stamping and searching a shape are proved, for every shape
+at any size. Speed, the wording of errors and a few smaller jobs are only tested.
+[What's proved](#whats-proved) and [What's only tested](#whats-only-tested) have the full lists.
+
+## Getting started
+You need `stet` on your PATH, and a copy of this folder that's named gluedgrids. From the folder
+that holds that copy, create a project and add the package to it:
+```sh
+stet new planet tool empty
+cd planet
+stet add ../gluedgrids local/gluedgrids
+```
+Replace src/main.stet with this program:
 ```stet
 import local/gluedgrids { BoxFace, Patch, Pose, Shape, Surface, Window }
 
@@ -28,8 +49,13 @@ fn main() {
   }))
 }
 ```
-It prints the walker's view. Beyond the cube's corner, going across and then up leads to a different
-place from going up and then across.
+Then run it:
+```sh
+stet run
+```
+It prints what the walker sees from the middle of the picture: the road, and the hut to its left.
+Each `?` is past the cube's corner, where going across and then up leads to a different place from
+going up and then across.
 ```text
 ..|??
 .^|??
@@ -37,7 +63,8 @@ place from going up and then across.
 ..|..
 ..|..
 ```
-[demo/main.stet](demo/main.stet) is a longer tour, which draws an unfolded cube and a twisted band.
+You can run each of the examples below in the same way. For a longer tour, which draws an unfolded
+cube and a twisted band, run `stet run demo/main.stet` in the package's own folder.
 
 ## Shapes
 A `Shape` is faces and seams, with no values. `Shape.cube`, `box`, `sheet`, `tube`, `twisted_band`,
@@ -70,16 +97,19 @@ fn main() {
 | `step(pose)`, `step_back(pose)` | Moves one cell. Returns none at an open edge. |
 | `walk(pose, steps)` | Moves any number of cells, backward if it's negative. |
 | `line(pose)` | Yields each pose ahead, until the line closes or reaches an open edge. |
-| `locate(pose, across, down)` | Returns `:at(pose)`, `:outside`, or `:ambiguous` with both routes' ends. |
+| `locate(pose, across, down)` | Returns `:at(pose)`, `:outside`, or `:ambiguous` with both paths' ends. |
 | `neighborhood(pose, window)` | Returns a `Patch` of what `locate` finds at each offset. |
 | `has(cell)`, `each_cell(visit)`, `face_count()`, `width(face)`, `height(face)`, `length(edge)`, `seam(edge)` | Describe the shape. |
+
+The two paths of `locate` go across and then down, and down and then across. Their ends come in a
+`Routes`, which has nothing to do with the `Route` that a search finds.
 
 ## Surfaces
 A `Surface<T>` has a `shape`, which no longer changes, and a value for each of its cells.
 
 | On a `Surface` | What it does |
 |-|-|
-| `filled(shape, value)`, `filled_by(shape, value_at)` | Makes one. |
+| `filled(shape, value)`, `filled_by(shape, value_at)` | Makes a surface. |
 | `at(cell)`, `set(cell, value)` | Reads or changes a value. `get(cell)` is `at` for a cell that may not exist. |
 | `cut_out(pose, window)` | Copies a neighborhood's values into a `Patch`. |
 | `stamp(pose, pattern)` | Paints a `Patch<T?>`. It fails with a `Misfit` if an item is outside, is ambiguous, or wraps onto another. |
@@ -88,10 +118,6 @@ A `Surface<T>` has a `shape`, which no longer changes, and a value for each of i
 A `Patch` is a flat rectangle over a `Window`, with `filled_by`, `from_text`, `get`, `each`, `map`
 and `draw`. In a neighborhood or a pattern the walker is at (0, 0) and faces up, so x is toward its
 right hand and y is behind it.
-
-A step takes constant time. A walk, and each place in a neighborhood or a stamp, takes time for each
-seam on the way, but goes around a loop at most twice. So a view across hundreds of faces is slow:
-4,096 cells square takes about 0.5 s on one face, and 20 s on faces of 16 by 16.
 
 ## Resizing a face
 A face grows or shrinks at the east and the south, in constant time. Its seams stay, so a resize is
@@ -190,47 +216,16 @@ fn main() {
 - A route has the least total, and then the fewest moves. After that, at the first move where two
   differ, forward beats right and right beats left.
 
-Time and memory go by the cells within the budget, and for a route by those no dearer than its goal.
-Spreading over a cube of 512 takes about 0.5 s and 140 MB, and crossing it 1 to 3 s and 300 MB.
-
-A goal on a wall is refused at once, unless the walker is on it and only has to turn. If walls and
-open edges shut the goal off from the walker, time and memory go by the smaller side: the cells that
-the walker can reach within the budget, or those that are shut in with the goal. An island may lie
-across seams. In a world of any size, one of 10,000 cells is refused in about 0.02 s, and one of a
-million in 2 s and 500 MB. To find that out, a route may ask for the costs of cells around its goal,
-even beyond the budget.
-
-A route may still be slow in these cases, so give a budget if they can arise on a huge shape:
-- Both sides are large.
-- Only handedness rules a route out, as when a walker on a cube is asked to arrive mirrored.
-- The goal or the turns are very dear, since the search first tries everything that's cheaper.
-
-### Stating that your search never panics
-Test your cells with `has`, and give valid costs. Then `claim never panics` needs no exception, on a
-shape or on a surface. A search that's too large to store runs out of memory, which no claim in Stet
-covers.
-```stet
-import local/gluedgrids { BoxFace, Cell, Pose, Shape }
-
-fn distance(shape: Shape, from: Pose, to: Cell) -> Int {
-  claim never panics
-
-  if not shape.has(from.cell) or not shape.has(to) { return 0 }
-  shape.route(from, :cell(to), _ => 1, budget: 30)?.total else -1
-}
-
-fn main() {
-  walker = Pose(BoxFace.front.number, 1, 1, :north)
-  home = Cell { face: BoxFace.back.number, x: 1, y: 1 }
-  Console.print("{distance(Shape.cube(4), walker, home)}")  // 8
-}
-```
-Stet then proves the search for every closure that your program gives it, even in a function with no
-claim. So none of those may panic, on any cell or value. Write `cell => try costs.get(cell)`, and
-not `cell => costs.at(cell)`, and make a `Cost` from a plain Int by `Cost.of`.
+## Mistakes that panic
+These are checked at run time. A size below 1, an inside-out window, or a cell, pose or face that
+isn't on the shape is the caller's mistake, and panics. So is a negative turn cost or budget, or a
+cost below 1 on a start, or on any other cell that a search asks about. `get`, `has`, `seam`, `glue`
+and `resize` accept any cell, edge or face, so test outside input with `has`. A surface, patch or
+search that's too large for memory also panics.
 
 ## What's proved
-These hold for every shape that can be built, at any size.
+These hold for every shape that can be built, at any size. See also
+[Where the proofs stop](#where-the-proofs-stop).
 
 **Shapes**
 - Edges of different lengths are never glued, and no edge is glued twice. Any two open edges of one
@@ -283,7 +278,43 @@ These hold for every shape that can be built, at any size.
 - `neighborhood`, `cut_out` and `filled` don't either, up to 2^56 cells in a window or a face.
 - Given valid costs, and starts and a goal on the shape, `spread` and `route` never panic.
 
-**Where the proofs stop:**
+## What's only tested
+- A patch's `from_text` and `draw` do what they should, and so does its `each`, which is only proved
+  as a stamp uses it.
+- `filled_by` calls its closure once for each place, and a patch's does so row by row.
+- A surface's searches end without a panic, and its `route` matches its shape's.
+- Cutting faces and gluing them back changes no search.
+- A cost below 1 on a start always panics. Most of the other mistakes above have a test too.
+- A wall or a small island is refused without searching the world around it.
+- Searches work at their real sizes (test/large_searches.stet), and a resize stays fast on a huge
+  shape (test/large_resizes.stet).
+- Errors are worded as they should be.
+- A program that imports the package can be released, even if it claims that its calls never panic,
+  and this page's examples print the pictures and lists that it shows (test/importers.sh).
+
+## Limits
+### Time and memory
+A step takes constant time. A walk, and each place in a neighborhood or a stamp, takes time for each
+seam on the way, but goes around a loop at most twice. So a view across hundreds of faces is slow:
+4,096 cells square takes about 0.5 s on one face, and 20 s on faces of 16 by 16.
+
+A search's time and memory go by the cells within the budget, and a route's by those no dearer than
+its goal. Spreading over a cube of 512 takes about 0.5 s and 140 MB, and crossing it 1 to 3 s and
+300 MB.
+
+A goal on a wall is refused at once, unless the walker is on it and only has to turn. If walls and
+open edges shut the goal off from the walker, time and memory go by the smaller side: the cells that
+the walker can reach within the budget, or those that are shut in with the goal. An island may lie
+across seams. In a world of any size, one of 10,000 cells is refused in about 0.02 s, and one of a
+million in 2 s and 500 MB. To find that out, a route may ask for the costs of cells around its goal,
+even beyond the budget.
+
+A route may still be slow in these cases, so give a budget if they can arise on a huge shape:
+- Both sides are large.
+- Only handedness rules a route out, as when a walker on a cube is asked to arrive mirrored.
+- The goal or the turns are very dear, since the search first tries everything that's cheaper.
+
+### Where the proofs stop
 - The rules for searches are proved for a `Shape`'s. Of a `Surface`'s, it's only proved that a
   spread's answer is right.
 - The rules for `filled_by`, `map` and the searches are for closures that only compute a value.
@@ -295,24 +326,32 @@ These hold for every shape that can be built, at any size.
   step, so put `claim never panics` on your own functions instead. `must terminate` refuses running
   through a whole `line`, so call its `next` in a loop that has a limit.
 
-The claims are beside the functions in src/, and the laws about several calls are in proved.stet and
-proofs/.
+### Stating that your search never panics
+Test your cells with `has`, and give valid costs. Then `claim never panics` needs no exception, on a
+shape or on a surface. A search that's too large to store runs out of memory, which no claim in Stet
+covers.
+```stet
+import local/gluedgrids { BoxFace, Cell, Pose, Shape }
 
-**Only tested:**
-- A patch's `from_text` and `draw`, and its `each`, other than as a stamp uses it.
-- How often and in what order `filled_by` calls its closure.
-- That a surface's searches end without a panic, and that its `route` matches its shape's.
-- That cutting faces and gluing them back changes no search.
-- That a cost below 1 on a start always panics.
-- That a wall or a small island is refused without searching the world around it.
-- Searches at their real sizes (test/large_searches.stet), and that a resize stays fast on a huge
-  shape (test/large_resizes.stet).
-- The wording of errors.
-- That a program which imports the package can be released, even if it claims that its calls never
-  panic (test/importers.sh).
+fn distance(shape: Shape, from: Pose, to: Cell) -> Int {
+  claim never panics
 
-**Checked at run time:** a size below 1, an inside-out window, or a cell, pose or face that isn't on
-the shape is the caller's mistake, and panics. So is a negative turn cost or budget, or a cost below
-1 on a start, or on any other cell that a search asks about. `get`, `has`, `seam`, `glue` and
-`resize` accept any cell, edge or face, so test outside input with `has`. A surface, patch or search
-that's too large for memory also panics.
+  if not shape.has(from.cell) or not shape.has(to) { return 0 }
+  shape.route(from, :cell(to), _ => 1, budget: 30)?.total else -1
+}
+
+fn main() {
+  walker = Pose(BoxFace.front.number, 1, 1, :north)
+  home = Cell { face: BoxFace.back.number, x: 1, y: 1 }
+  Console.print("{distance(Shape.cube(4), walker, home)}")  // 8
+}
+```
+Stet then proves the search for every closure that your program gives it, even in a function with no
+claim. So none of those may panic, on any cell or value. Write `cell => try costs.get(cell)`, and
+not `cell => costs.at(cell)`, and make a `Cost` from a plain Int by `Cost.of`. The same claim around
+another of the package's calls, such as `step_back`, can have that effect too.
+
+## Working on the package
+To check the proofs and run all the tests, run `stet prove --thorough` and then
+`stet test --thorough --scripts` in this folder. [AGENTS.md](AGENTS.md) says where the code, the
+claims and the tests are.

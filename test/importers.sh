@@ -15,10 +15,13 @@ done
 mkdir "$scratch/samples"
 cp importers/*.stet "$scratch/samples"
 cp importers/free_starts.stet.txt "$scratch/samples/free_starts.stet"
+
+# A block of text in README.md is what the example before it prints.
 awk -v folder="$scratch/samples" '
   /^```/ { file = "" }
   file { print > file }
   /^```stet$/ { file = folder "/readme_" ++count ".stet" }
+  /^```text$/ { file = folder "/readme_" count ".stet.expected" }
 ' README.md
 
 cd "$scratch"
@@ -30,5 +33,6 @@ for sample in ../samples/*.stet; do
   echo "Releasing $sample"
   sed 's|^import gluedgrids|import local/gluedgrids|' "$sample" > src/main.stet
   stet release
-  out/main > /dev/null
+  out/main > ../printed
+  if [ -f "$sample.expected" ]; then diff "$sample.expected" ../printed; fi
 done
