@@ -33,8 +33,9 @@ proof is easily upset by a claim or a `proved require` that's added or taken awa
 | `Trip.must_enter_wall`, in routes.stet | A claim on it, in place of its caller's lemma | Own claims: a loop of routes can't be proved not to panic. | tour.stet |
 
 ## The test that catches it
-test/importers.sh adds the package to a new project, and releases each program in importers/ and in
-README.md there. The last column says where it fails. It's part of `stet test --scripts`, or run it
-by itself as `sh test/importers.sh`.
+test/importers.sh adds the package to a new project, and releases the programs in importers/ and in
+README.md there. The last column says where it fails. It's part of `stet test --scripts`, but leaves
+out tour.stet, which is slow. `sh slow/importers.sh` releases them all, so run that after you change
+a search or its claims.
 
-A newer Stet may not need a trick. To find out, write the simpler form and run that script.
+A newer Stet may not need a trick. To find out, write the simpler form and run slow/importers.sh.

@@ -1,5 +1,5 @@
 // States that a loop of several routes never panics, each with its own kind of costs. That's much
-// harder for a release to prove than one call is. test/importers.sh releases this from another
+// harder for a release to prove than one call is. slow/importers.sh releases this from another
 // project.
 
 import gluedgrids { Cell, Cost, Pose, Shape, Surface }

@@ -1,6 +1,7 @@
 #!/bin/sh
-# Releases each program in importers/ and README.md as a user would, in a new project that has added
+# Releases the programs in importers/ and README.md as a user would, in a new project that has added
 # the package. That can refuse code which passes every other check, as RELEASE_TRICKS.md explains.
+# It leaves out tour.stet, which slow/importers.sh passes as an argument.
 set -eu
 
 package=$(pwd)
@@ -13,7 +14,7 @@ for name in $(sed -n 's/^pub fn [A-Za-z]*\.\([a-z_]*\).*/\1/p' src/*.stet); do
 done
 
 mkdir "$scratch/samples"
-cp importers/*.stet "$scratch/samples"
+cp importers/every_call.stet importers/never_panics.stet "$@" "$scratch/samples"
 cp importers/free_starts.stet.txt "$scratch/samples/free_starts.stet"
 
 # A block of text in README.md is what the example before it prints.
